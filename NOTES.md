@@ -1,0 +1,14 @@
+# Notes
+
+## Open questions
+- SPEC.md doesn't say what a "real near miss" is. Here it's a turn on which the Escapist held a deadly card and brought down a safe one. A card is deadly if it's the fatal digit, or if it leaves a fatal digit that the Hall Monitor holds. A remainder of 1, or a fatal digit that nobody could have played in time, only looks close, and doesn't count.
+- SPEC.md doesn't say who starts, or how the Escapist wins. Here he starts, and he's out of the fire door if a remainder is left when both hands are empty.
+
+## Rules that must always hold
+1. Every replay is a correct long division that a teacher could check by hand.
+2. The players take turns, and each brings down only digits from their own hand, each card once.
+3. He's caught the moment the sum comes out even, and never otherwise.
+4. The digit in the spotlight is the one that would finish him, and no other digit would.
+5. Each pair of acts plays the same deals from both sides, and the standings count every match once.
+6. Every near miss is real, and no match had more of them than the featured one.
+7. The same options give the same show.
