@@ -1,0 +1,45 @@
+// What a match starts from: the sum's divisor and opening, and the two hands.
+import random
+import ./division { Digit, Divisor, Opening }
+
+// Eight cards each make a dividend of 18 digits, which is as much as a poster has room for.
+pub type HandSize = Int where 3 <= it <= 8
+
+pub data Deal { divisor: Divisor, opening: Opening, escapist: List<Digit>, monitor: List<Digit> }
+  where opening % divisor != 0 and escapist.size == monitor.size and 1 <= escapist.size <= 8
+
+// With this deck and these divisors, the Escapist gets away about half of the time. Larger divisors
+// leave too many steps with no fatal digit.
+const copies_of_each_digit = 3
+const lowest_divisor = 11
+const highest_divisor = 19
+
+// A deal depends on its number and not on the deals before it, so a longer tournament with the same
+// seed begins with the same deals.
+pub fn deal(seed: Int, number: Int, hand_size: HandSize) -> Deal {
+  var rng = random.stream(seed, number)
+  divisor = rng.between(lowest_divisor, highest_divisor)
+  var opening = divisor
+  while opening % divisor == 0 { opening = rng.between(divisor, 99) }
+
+  var deck: List<Digit> = List.filled_by(10 * copies_of_each_digit, card => card % 10)
+  rng.shuffle(edit deck)
+  Deal {
+    divisor,
+    opening,
+    escapist: deck[..hand_size].sorted(),
+    monitor: deck[hand_size..2 * hand_size].sorted(),
+  }
+}
+
+test "a deal is two sorted hands from one deck" (seed: Int, number: Int, hand_size: HandSize) {
+  dealt = deal(seed, number, hand_size)
+  expect dealt == deal(seed, number, hand_size)
+  expect 11 <= dealt.divisor <= 19 and dealt.divisor < dealt.opening
+  expect dealt.escapist.size == hand_size and dealt.escapist.is_sorted()
+  expect dealt.monitor.size == hand_size and dealt.monitor.is_sorted()
+  cards = dealt.escapist + dealt.monitor
+  expect cards.all(card => cards.count(other => other == card) <= 3)
+}
+
+expect deal(1, 1, 6) != deal(1, 2, 6) and deal(1, 1, 6) != deal(2, 1, 6)
