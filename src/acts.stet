@@ -1,0 +1,73 @@
+// The billed acts, and how each one chooses a card. Every act plays both roles.
+import ./chase { Chase }
+import ./danger { pounce }
+import ./division { Digit }
+
+pub table Act | title: Str               | billing: Str {
+  hoarder     | "The Hoarder"            | "Will only part with a spare"
+  coward      | "The Coward"             | "Flees as far from even as he can"
+  madame      | "Madame Two-Moves-Ahead" | "Sees your reply, and her own"
+  daredevil   | "The Daredevil"          | "Steers for the Escapist's own digits"
+  strongman   | "The Strongman"          | "Always heaves the heaviest digit"
+  parrot      | "The Parrot"             | "Echoes the last digit, or near enough"
+}
+
+// All acts share two instincts, so that no near miss is just a Monitor's blunder. Otherwise an act
+// plays the card that appeals to it most, or the lowest of those.
+pub fn Act.choose(self, game: Chase) -> Digit {
+  require game.winner() is none
+  claim game.choices().has(result)
+
+  // A Monitor who can catch him does, and an Escapist only catches himself if he has to.
+  claim if game.mover() == :monitor and game.monitor.any(card => is_fatal(game, card)) {
+    is_fatal(game, result)
+  }
+
+  claim if game.mover() == :escapist and is_fatal(game, result) {
+    game.escapist.all(card => is_fatal(game, card))
+  }
+
+  if game.mover() == :monitor and pounce(game) is some(fatal) { return fatal }
+  harmless = game.choices().filter(card => game.sum.fatal_digit() != card)
+  harmless.max_by(card => (@appeal(game, card), -card)) else game.choices()[0]
+}
+
+spec fn is_fatal(game: Chase, card: Digit) -> Bool {
+  (10 * game.sum.remainder + card) % game.sum.divisor == 0
+}
+
+fn Act.appeal(self, game: Chase, card: Digit) -> Int {
+  match self {
+    :hoarder => game.choices().count(other => other == card)
+    :coward => game.after(card).sum.shortfall()
+    :madame => {
+      bad_for_him = dooming_replies(game.after(card))
+      if game.mover() == :monitor { bad_for_him } else { -bad_for_him }
+    }
+    :daredevil => thrill(game.after(card))
+    :strongman => card
+    :parrot => -(card - game.sum.dividend % 10).abs()
+  }
+}
+
+// How many of the next player's cards lead to a catch, at once or on the move after.
+fn dooming_replies(game: Chase) -> Int {
+  if game.winner() is not none { return 0 }
+  game.choices().count(reply => is_caught_by_next_move(game.after(reply)))
+}
+
+fn is_caught_by_next_move(game: Chase) -> Bool {
+  if game.winner() is some(winner) { return winner == :monitor }
+  match game.mover() {
+    :monitor => pounce(game) is not none
+    :escapist => game.escapist.all(card => game.sum.fatal_digit() == card)
+  }
+}
+
+// The Daredevil likes to leave the fatal digit in the Escapist's hand, whichever side he's on. But
+// he isn't fool enough to hand it to a Monitor who's about to move.
+fn thrill(game: Chase) -> Int {
+  fatal = game.sum.fatal_digit() else return 0
+  if game.mover() == :monitor and game.monitor.has(fatal) { return -1 }
+  if game.escapist.has(fatal) { 1 } else { 0 }
+}
