@@ -1,0 +1,59 @@
+import ./deals { HandSize }
+
+test "a match worked by hand" {
+  // The Strongman dodges the 8 and the 1, and plays 7 to leave 12. The Hoarder's spare 5 leaves 8.
+  // Now the 8 leaves 10 and the 1 leaves 3, and the Monitor holds neither the 4 nor the 9.
+  deal = Deal { divisor: 13, opening: 98, escapist: [1, 7, 8], monitor: [2, 5, 5] }
+  played = play(deal, :strongman, :hoarder)
+  expect played.turns.map(turn => turn.card) == [7, 5, 8, 2, 1, 5]
+  expect played.end.sum.dividend == 98758215 and played.winner == :escapist
+  expect played.tightness() == Tightness { near_misses: 1, cards_dodged: 2, turns: 6 }
+}
+
+test "near misses count for more than cards dodged, and those for more than length" {
+  middle = Tightness { near_misses: 2, cards_dodged: 5, turns: 8 }
+  expect middle < Tightness { near_misses: 3, cards_dodged: 3, turns: 6 }
+  expect middle < Tightness { near_misses: 2, cards_dodged: 6, turns: 4 }
+  expect middle < Tightness { near_misses: 2, cards_dodged: 5, turns: 9 }
+}
+
+test "the turns retell the match, and each act plays its own side" (
+  seed: Int,
+  hand_size: HandSize,
+  escapist: Act,
+  monitor: Act,
+) {
+  deal = deals.deal(seed, 1, hand_size)
+  played = play(deal, escapist, monitor)
+  var game = Chase(deal)
+  for number, turn in played.turns {
+    expect turn.before == game
+    expect turn.card == [escapist, monitor][number % 2].choose(game)
+    game = game.after(turn.card)
+  }
+
+  expect game == played.end
+}
+
+test "he always survives a near miss, and the Monitor's reply to it" (
+  seed: Int,
+  hand_size: HandSize,
+  escapist: Act,
+  monitor: Act,
+) {
+  deal = deals.deal(seed, 1, hand_size)
+  played = play(deal, escapist, monitor)
+  var dividend: Int = deal.opening
+  for number, turn in played.turns {
+    // Tries each of his cards and each reply on the whole dividend, with no use of the working.
+    deadly = turn.before.escapist.filter(card => {
+      next = 10 * dividend + card
+      next % deal.divisor == 0
+        or turn.before.monitor.any(reply => (10 * next + reply) % deal.divisor == 0)
+    })
+
+    survived = played.winner == :escapist or played.turns.size > number + 2
+    expect turn.is_near_miss() == (number % 2 == 0 and survived and not deadly.is_empty())
+    dividend = 10 * dividend + turn.card
+  }
+}
