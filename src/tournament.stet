@@ -1,0 +1,83 @@
+// Every act meets every other on every deal, from both sides.
+import ./acts { Act }
+import ./deals { Deal, HandSize }
+import ./matches { Match }
+
+pub type DealCount = Int where it >= 1, "must be at least 1"
+
+pub data Program { seed: Int, deal_count: DealCount, hand_size: HandSize }
+
+// An act's wins on each side.
+pub data Score { act: Act, escapes: Int, catches: Int }
+
+pub fn Score.wins(self) -> Int { @escapes + @catches }
+
+// Only the tightest match is kept, so a long tournament needs no more memory than a short one.
+pub data Results { program: Program, match_count: Int, scores: List<Score>, featured: Match }
+
+data Pairing { escapist: Act, monitor: Act }
+
+const pairings: List<Pairing> = Act.all.flat_map(escapist => {
+  Act.all.filter(monitor => monitor != escapist).map(monitor => Pairing { escapist, monitor })
+})
+
+// Each act runs from each other act once, and never from itself.
+claim every escapist: Act, monitor: Act {
+  pairings.count(pairing => pairing == Pairing { escapist, monitor })
+    == if escapist == monitor { 0 } else { 1 }
+}
+
+fn play_round(deal: Deal) -> List<Match> {
+  claim result.size == pairings.size
+  claim every i, played in result {
+    played.end.deal == deal
+      and played.escapist == pairings[i].escapist
+      and played.monitor == pairings[i].monitor
+  }
+
+  pairings.map(pairing => matches.play(deal, pairing.escapist, pairing.monitor))
+}
+
+// Of matches that are equally tight, the earliest stays featured.
+fn Results.record(edit self, played: Match) {
+  claim @featured == played or @featured == old @featured
+  claim @featured.tightness().near_misses >= played.tightness().near_misses
+  claim @featured.tightness().near_misses >= (old @featured).tightness().near_misses
+
+  @match_count += 1
+  edit score = @scores[Int(played.act(played.winner))]
+  match played.winner {
+    :escapist => score.escapes += 1
+    :monitor => score.catches += 1
+  }
+
+  if played.tightness() > @featured.tightness() { @featured = played }
+}
+
+pub fn run(program: Program) -> Results {
+  first_round = play_round(program.deal(0))
+  var results = Results {
+    program,
+    match_count: 0,
+    scores: Act.all.map(act => Score { act, escapes: 0, catches: 0 }),
+    featured: first_round[0],
+  }
+
+  for played in first_round { results.record(played) }
+  for number in 1..program.deal_count {
+    for played in play_round(program.deal(number)) { results.record(played) }
+  }
+
+  results
+}
+
+fn Program.deal(self, number: Int) -> Deal { deals.deal(@seed, number, @hand_size) }
+
+pub data Standing { place: Int, score: Score }
+
+// The acts with the most wins come first. Acts that are level share a place.
+pub fn Results.standings(self) -> List<Standing> {
+  @scores.sorted_by(score => -score.wins()).map(score => {
+    Standing { place: 1 + @scores.count(other => other.wins() > score.wins()), score }
+  })
+}

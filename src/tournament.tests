@@ -1,0 +1,53 @@
+type FewDeals = Int where 1 <= it <= 3
+
+// Every match of a tournament, in the order of play.
+fn all_matches(program: Program) -> List<Match> {
+  var all = List<Match>()
+  for number in 0..program.deal_count {
+    deal = deals.deal(program.seed, number, program.hand_size)
+    for escapist in Act.all {
+      for monitor in Act.all {
+        if escapist != monitor { all.push(matches.play(deal, escapist, monitor)) }
+      }
+    }
+  }
+
+  all
+}
+
+test "the results agree with a plain list of every match" (
+  seed: Int,
+  deal_count: FewDeals,
+  hand_size: HandSize,
+) {
+  program = Program { seed, deal_count, hand_size }
+  results = run(program)
+  all = all_matches(program)
+  expect results.match_count == 30 * deal_count
+  expect results.scores == Act.all.map(act => Score {
+    act,
+    escapes: all.count(played => played.escapist == act and played.end.sum.remainder != 0),
+    catches: all.count(played => played.monitor == act and played.end.sum.remainder == 0),
+  })
+
+  best = results.featured.tightness()
+  expect all.all(played => played.tightness() <= best)
+  expect all.first_where(played => played.tightness() == best) == results.featured
+}
+
+test "acts that are level share a place" {
+  wins = [(2, 3), (9, 0), (4, 5), (0, 0), (5, 0), (6, 0)]
+  results = Results {
+    ..run(Program { seed: 1, deal_count: 1, hand_size: 3 }),
+    scores: Act.all.map(act => Score { act, escapes: wins[Int(act)].0, catches: wins[Int(act)].1 }),
+  }
+
+  expect results.standings().map(row => "{row.place} {row.score.act.name}").join(", ")
+    == "1 coward, 1 madame, 3 parrot, 4 hoarder, 4 strongman, 6 daredevil"
+}
+
+test "the game is a fair fight, and looking ahead pays" {
+  results = run(Program { seed: 1, deal_count: 40, hand_size: 6 })
+  expect 400 <= results.scores.sum(score => score.escapes) <= 800  // of 1,200 matches
+  expect results.standings()[0].score.act == :madame
+}
