@@ -1,9 +1,14 @@
 // The plain text that the command prints.
 import unicode
+import ./chase { Chase, Role }
+import ./commentary
+import ./division { Sum }
+import ./matches { Match }
 import ./tournament { Results }
 
 pub fn report(results: Results) -> Text {
-  "THE GREAT REMAINDER ESCAPE\n{summary(results)}\n\n{standings(results)}"
+  "THE GREAT REMAINDER ESCAPE\n{summary(results)}\n\n{standings(results)}\n"
+    + replay(results.featured)
 }
 
 pub fn summary(results: Results) -> Text {
@@ -28,4 +33,41 @@ fn standings(results: Results) -> Text {
   }
 
   unicode.format_table(rows, [:right, :left, :right, :right, :right])
+}
+
+fn replay(played: Match) -> Text {
+  start = Chase(played.end.deal)
+  cast: List<List<Text>> = Role.all.map(role => [
+    role.title,
+    played.act(role).title,
+    start.hand(role).map(card => "{card}").join(" "),
+  ])
+  var text = "THE TIGHTEST MATCH: {commentary.tightness(played)}\n"
+  text += "{unicode.format_table(cast, [])}\n{working(played.end.sum)}\n"
+  for index, turn in played.turns {
+    number = "{index + 1}".pad_start(2)
+    text += "{number}. {commentary.threat(turn.before)} {commentary.choice(turn)}\n"
+    if commentary.near_miss(turn) is some(line) { text += "    {line}\n" }
+  }
+
+  text + "\n{commentary.verdict(played)}\n{commentary.answer(played)}\n"
+}
+
+// The sum, set out as it would be in an exercise book.
+fn working(sum: Sum) -> Text {
+  problem = "{sum.divisor} ) {sum.dividend}"
+  var lines: List<Text> = [
+    "{sum.quotient}".pad_start(problem.size),
+    "_".repeat("{sum.dividend}".size + 2).pad_start(problem.size),
+    problem,
+  ]
+  for index, step in sum.steps {
+    width = problem.size - (sum.steps.size - 1 - index)
+    if index > 0 { lines.push("{step.partial}".pad_start(width)) }
+    lines.push("-{step.product}".pad_start(width))
+    lines.push("-".repeat("{step.partial}".size).pad_start(width))
+  }
+
+  lines.push("{sum.remainder}".pad_start(problem.size))
+  lines.join("\n") + "\n"
 }

@@ -1,0 +1,60 @@
+// What the ringmaster says about a match. The report and the poster use the same words.
+import ./chase { Chase }
+import ./danger { Turn, pounce }
+import ./division { Digit }
+import ./matches { Match }
+
+// Who holds the fatal digit.
+pub fn holder(game: Chase, fatal: Digit) -> Str {
+  match (game.escapist.has(fatal), game.monitor.has(fatal)) {
+    (true, true) => "They both hold it"
+    (true, false) => "The Escapist holds it"
+    (false, true) => "The Monitor holds it"
+    (false, false) => "Nobody holds it"
+  }
+}
+
+pub fn threat(game: Chase) -> Text {
+  fatal = game.sum.fatal_digit() else return "No digit is fatal."
+  "The {fatal} is fatal. {holder(game, fatal)}."
+}
+
+pub fn choice(turn: Turn) -> Text {
+  sum = turn.after().sum
+  step = sum.steps[sum.steps.size - 1]
+  "The {turn.before.mover().title} brings down the {turn.card}: "
+    + "{step.partial} = {step.times} × {sum.divisor} + {step.remainder}."
+}
+
+// Spells out each way that he could have been caught, so that a reader can check it.
+pub fn near_miss(turn: Turn) -> Text? {
+  if not turn.is_near_miss() { return none }
+  ways = Set.of(turn.deadly_cards()).keys().map(card => way_to_lose(turn.before, card))
+  "Near miss! He'd have been caught by {ways.join(", or ")}."
+}
+
+fn way_to_lose(game: Chase, card: Digit) -> Text {
+  next = game.after(card)
+  if next.winner() is not none { return "{card}" }
+  reply = pounce(next) else panic("a deadly card that isn't fatal sets up the Monitor")
+  "{card} then {reply}"
+}
+
+pub fn tightness(played: Match) -> Text {
+  tight = played.tightness()
+  misses = tight.near_misses.with_noun("near miss", "near misses")
+  "{misses}, {tight.cards_dodged.with_noun("deadly card", "deadly cards")} dodged"
+}
+
+pub fn answer(played: Match) -> Text {
+  sum = played.end.sum
+  rest = if sum.remainder == 0 { "exactly" } else { "remainder {sum.remainder}" }
+  "{sum.dividend} ÷ {sum.divisor} = {sum.quotient} {rest}"
+}
+
+pub fn verdict(played: Match) -> Text {
+  match played.winner {
+    :escapist => "Escaped! He's out of the fire door, and {played.escapist.title} wins."
+    :monitor => "Caught! The sum comes out even, and {played.monitor.title} wins."
+  }
+}
