@@ -5,11 +5,11 @@ import ./division { Digit }
 
 pub table Act | title: Str               | billing: Str {
   hoarder     | "The Hoarder"            | "Will only part with a spare"
-  coward      | "The Coward"             | "Flees as far from even as he can"
+  coward      | "The Coward"             | "Stays as far from even as he can"
   madame      | "Madame Two-Moves-Ahead" | "Sees your reply, and her own"
-  daredevil   | "The Daredevil"          | "Steers for the Escapist's own digits"
-  strongman   | "The Strongman"          | "Always heaves the heaviest digit"
-  parrot      | "The Parrot"             | "Echoes the last digit, or near enough"
+  daredevil   | "The Daredevil"          | "Likes the fatal digit close"
+  strongman   | "The Strongman"          | "Heaves the heaviest digit"
+  parrot      | "The Parrot"             | "Echoes the last digit, roughly"
 }
 
 // All acts share two instincts, so that no near miss is just a Monitor's blunder. Otherwise an act

@@ -1,5 +1,5 @@
 // These tests run the real main on a simulated machine.
-import server/scenarios { run_command }
+import server/scenarios { read_file, run_command }
 
 fn with_tool(scene: fn()) { scenarios.run(main, autostart: false, scene) }
 
@@ -10,7 +10,9 @@ test "the options choose the show, and the same options repeat it" with scenario
     expect first.stdout.contains(
       "60 matches: every pair, both sides, 2 deals of 4 cards each, seed -7"
     )
-    expect run_command("--seed -7 --deals 2 --hand 4") == first
+    expect run_command("--seed -7 --deals 2 --hand 4 -o again.svg") == first
+    poster = read_file("poster.svg") else panic("the poster wasn't saved")
+    expect poster.starts_with("<svg") and read_file("again.svg") == poster
   })
 }
 
@@ -21,5 +23,15 @@ test "options that are out of range are refused" with scenarios {
       expect refused.exit_code == 2 and refused.stdout == ""
       expect refused.stderr.contains(option.cut(' ').0)
     }
+
+    expect read_file("poster.svg") is none
+  })
+}
+
+test "a poster that can't be saved is an error" with scenarios {
+  with_tool(() => {
+    failed = run_command("--deals 1 -o missing/show.svg")
+    expect failed.exit_code == 1 and failed.stdout == ""
+    expect failed.stderr == "remainder-escape: \"missing/show.svg\": no such file or folder\n"
   })
 }

@@ -1,0 +1,77 @@
+// The whole poster, 1200 by 1760: the masthead, the stage, and the standings at its foot.
+import markup
+import ../commentary
+import ../matches { Match }
+import ../report
+import ../tournament { Results, Standing }
+import ./lettering { Lettering, Point }
+
+const style: Html = embed "art/style.svg"
+const masthead: Html = embed "art/masthead.svg"
+
+pub fn draw(results: Results) -> Text {
+  featured = results.featured
+  poster: Html = """
+    <svg xmlns="http://www.w3.org/2000/svg" viewBox="0 0 1200 1760">
+    <title>The Great Remainder Escape</title>
+    <desc>{commentary.verdict(featured)} {commentary.answer(featured)}.</desc>
+    {style}{masthead}{top_billing(featured)}
+    {bill(results)}
+    </svg>
+
+    """
+  poster.xml()
+}
+
+fn top_billing(featured: Match) -> Html {
+  words = "★ Tonight! {featured.escapist.title} flees {featured.monitor.title} ★"
+  Lettering { size: 28, color: :cream }.fit(Point { x: 600, y: 326 }, 1090, words)
+}
+
+fn bill(results: Results) -> Html {
+  standings = results.standings()
+  rows = (standings.size + 1) / 2
+  var entries = List<Html>()
+  for index, standing in standings {
+    entries.push(entry(standing, Point {
+      x: 64 + 556 * (index / rows),
+      y: 1512 + 62 * (index % rows),
+    }))
+  }
+
+  heading =
+    Lettering { size: 24, color: :red }.write(Point { x: 600, y: 1476 }, "★ THE STANDINGS ★")
+  small_print = Lettering { size: 17, color: :ink, is_aside: true }.fit(
+    Point { x: 600, y: 1702 },
+    1080,
+    report.summary(results),
+  )
+  "{heading}{entries}{small_print}"
+}
+
+fn entry(standing: Standing, at: Point) -> Html {
+  score = standing.score
+  medal = if standing.place == 1 { "gold" } else { "cream" }
+  name = Lettering { size: 22, color: :ink, anchor: :start }
+  aside = Lettering { ..name, size: 15, is_aside: true }
+  lines = [
+    Lettering { size: 24, color: :ink }.write(Point { x: 21, y: 10 }, "{standing.place}"),
+    name.write(Point { x: 52, y: 0 }, score.act.title),
+    aside.write(Point { x: 52, y: 22 }, score.act.billing),
+    Lettering { ..name, color: :red, anchor: :end }.fit(
+      Point { x: 516, y: 0 },
+      130,
+      score.wins().with_noun("win", "wins"),
+    ),
+    Lettering { ..aside, anchor: :end }.fit(
+      Point { x: 516, y: 22 },
+      220,
+      "{score.escapes} fleeing, {score.catches} hunting",
+    ),
+  ]
+  """
+    <g transform="translate({at.x} {at.y})">
+    <circle cx="21" cy="2" r="21" class="{medal}" stroke="#c22a25" stroke-width="3"/>{Html.join(lines)}
+    </g>
+    """
+}
