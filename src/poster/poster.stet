@@ -5,6 +5,7 @@ import ../matches { Match }
 import ../report
 import ../tournament { Results, Standing }
 import ./lettering { Lettering, Point }
+import ./stage
 
 const style: Html = embed "art/style.svg"
 const masthead: Html = embed "art/masthead.svg"
@@ -16,6 +17,7 @@ pub fn draw(results: Results) -> Text {
     <title>The Great Remainder Escape</title>
     <desc>{commentary.verdict(featured)} {commentary.answer(featured)}.</desc>
     {style}{masthead}{top_billing(featured)}
+    {stage.draw(featured)}
     {bill(results)}
     </svg>
 

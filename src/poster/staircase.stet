@@ -1,0 +1,128 @@
+// The working of the sum, in which the line under each subtraction is a tightrope.
+import markup
+import ../chase { Role }
+import ../division { Step }
+import ../matches { Match }
+import ./lettering { Color, Lettering, Point }
+
+// The last rope of a full match ends by the fire door, whatever the size of the hands.
+const bar_y = 452
+const last_rope_y = 1252
+const last_column_x = 742
+const widest_sum = 550
+const widest_column = 54
+
+// How far to the right of a step's last digit the acrobat stands.
+const perch_offset = 155
+
+// Where things go. Column 0 is the dividend's first digit, so step n ends in column n + 1.
+pub type Staircase { pub readonly rope_count: Int, column_width: Int, step_height: Int }
+
+pub fn Staircase.new(played: Match) -> Staircase {
+  rope_count = 2 * played.end.deal.escapist.size + 1
+  Staircase {
+    rope_count,
+    column_width: min(widest_column, widest_sum / rope_count),
+    step_height: (last_rope_y - bar_y) / rope_count,
+  }
+}
+
+fn Staircase.x(self, column: Int) -> Int { last_column_x - (@rope_count - column) * @column_width }
+
+// Rope -1 is the bar over the dividend.
+fn Staircase.rope_y(self, step: Int) -> Int { bar_y + (step + 1) * @step_height }
+
+fn Staircase.digit_size(self) -> Int { min(44, @step_height * 53 / 100) }
+
+// The baselines of the lines of figures that are just over and just under a rope.
+fn Staircase.over(self, step: Int) -> Int { @rope_y(step) - @digit_size() / 5 }
+fn Staircase.under(self, step: Int) -> Int { @rope_y(step) + @digit_size() * 9 / 10 }
+
+// Where a performer stands on a step's rope.
+pub fn Staircase.perch(self, step: Int) -> Point {
+  Point { x: @x(step + 1) + perch_offset, y: @rope_y(step) }
+}
+
+// A digit keeps the color of the hand that it came from.
+pub table role_color(role: Role) -> Color {
+  :escapist => :gold
+  :monitor  => :blue
+}
+
+pub fn Staircase.draw(self, played: Match) -> Html {
+  sum = played.end.sum
+  var parts: List<Html> = [@guides(), @bracket(sum.divisor)]
+  parts.push(@figures(sum.opening, 1, @under(-1), :cream))
+  for number, step in sum.steps {
+    if number > 0 {
+      color = role_color(played.turns[number - 1].before.mover())
+      parts.push(@figures(step.digit, number + 1, @under(-1), color))
+      parts.push(@figures(step.digit, number + 1, @under(number - 1), color))
+    }
+
+    parts.push(@subtraction(number, step))
+    parts.push(@rope(number))
+    parts.push(@figures(step.remainder, number + 1, @under(number), :cream))
+  }
+
+  "<g id='working'>{parts}</g>"
+}
+
+// Writes a number with one digit to a column, ending in `last_column`.
+fn Staircase.figures(self, number: Int, last_column: Int, y: Int, color: Color) -> Html {
+  digits = "{number}".char_list()
+  style = Lettering { size: @digit_size(), color }
+  Html.join(List.filled_by(digits.size, index => {
+    style.write(Point { x: @x(last_column + 1 - digits.size + index), y }, "{digits[index]}")
+  }))
+}
+
+// The step's digit of the quotient, and the multiple of the divisor that it takes away.
+fn Staircase.subtraction(self, number: Int, step: Step) -> Html {
+  first_x = @x(number + 2 - "{step.product}".size)
+  minus = Lettering { size: @digit_size() * 3 / 4, color: :chalk }.write(
+    Point { x: first_x - @digit_size() * 3 / 4, y: @over(number) - 3 },
+    "−",
+  )
+  times = @figures(step.times, number + 1, @over(-1) - 3, :cream)
+  "{times}{minus}{@figures(step.product, number + 1, @over(number), :chalk)}"
+}
+
+fn Staircase.bracket(self, divisor: Int) -> Html {
+  x = @x(0) - @digit_size() - 18
+  depth = @digit_size() + 6
+  label = Lettering { size: @digit_size(), color: :cream, anchor: :end }.write(
+    Point { x: x - 6, y: @under(-1) },
+    "{divisor}",
+  )
+  """
+    <path d="M{x} {bar_y + depth}q18 {-depth / 2} 0 {-depth}H{last_column_x + 26}" fill="none" stroke="#fbefd0" stroke-width="4" stroke-linejoin="round"/>{label}
+    """
+}
+
+fn Staircase.rope_start(self, step: Int) -> Point {
+  Point { x: @x(max(step - 1, 0)) - @digit_size() - 8, y: @rope_y(step) }
+}
+
+fn Staircase.rope_length(self, step: Int) -> Int { @perch(step).x + 22 - @rope_start(step).x }
+
+// Faint lines for all of the ropes, which show how far he still has to go.
+fn Staircase.guides(self) -> Html {
+  Html.join(List.filled_by(@rope_count, step => {
+    start = @rope_start(step)
+    length = @rope_length(step)
+    """
+      <path d="M{start.x} {start.y}h{length}" class="guide"/>
+      <circle cx="{start.x}" cy="{start.y}" r="5" class="peg"/>
+      <circle cx="{start.x + length}" cy="{start.y}" r="5" class="peg"/>
+      """
+  }))
+}
+
+fn Staircase.rope(self, step: Int) -> Html {
+  start = @rope_start(step)
+  length = @rope_length(step) - 5
+  """
+    <g transform="translate({start.x} {start.y})"><path d="M5 0H{length}" class="rope"/><path d="M5 0H{length}" class="twist"/></g>
+    """
+}
