@@ -1,6 +1,7 @@
 // The middle of the poster, where the featured match is replayed in the school corridor.
 import markup
 import ../matches { Match }
+import ./cues { Cues }
 import ./staircase { Staircase }
 
 const corridor: Html = embed "art/corridor.svg"
@@ -8,8 +9,9 @@ const door: Html = embed "art/door.svg"
 
 pub fn draw(played: Match) -> Html {
   stairs = Staircase(played)
+  cues = Cues(played)
   """
     {corridor}<g transform="translate(1125 1290)">{door}</g>
-    {stairs.draw(played)}
+    {stairs.draw(played, cues)}
     """
 }

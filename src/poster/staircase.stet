@@ -3,7 +3,9 @@ import markup
 import ../chase { Role }
 import ../division { Step }
 import ../matches { Match }
+import ./cues { Cue, Cues }
 import ./lettering { Color, Lettering, Point }
+import ./motion { Key, Reel, place, shifted }
 
 // The last rope of a full match ends by the fire door, whatever the size of the hands.
 const bar_y = 452
@@ -49,23 +51,37 @@ pub table role_color(role: Role) -> Color {
   :monitor  => :blue
 }
 
-pub fn Staircase.draw(self, played: Match) -> Html {
+// The opening step is there from the start, and each turn adds one more.
+pub fn Staircase.draw(self, played: Match, cues: Cues) -> Html {
   sum = played.end.sum
-  var parts: List<Html> = [@guides(), @bracket(sum.divisor)]
-  parts.push(@figures(sum.opening, 1, @under(-1), :cream))
-  for number, step in sum.steps {
-    if number > 0 {
-      color = role_color(played.turns[number - 1].before.mover())
-      parts.push(@figures(step.digit, number + 1, @under(-1), color))
-      parts.push(@figures(step.digit, number + 1, @under(number - 1), color))
-    }
+  opening = [
+    @bracket(sum.divisor),
+    @figures(sum.opening, 1, @under(-1), :cream),
+    @subtraction(0, sum.steps[0]),
+    shifted(@rope_start(0), @rope(0)),
+    @figures(sum.steps[0].remainder, 1, @under(0), :cream),
+  ]
+  turns = cues.turns.map(cue => @unroll(cue, sum.steps[cue.step], cues.reel))
+  "<g id='working'>{@guides()}{Html.join(opening)}{turns}</g>"
+}
 
-    parts.push(@subtraction(number, step))
-    parts.push(@rope(number))
-    parts.push(@figures(step.remainder, number + 1, @under(number), :cream))
-  }
-
-  "<g id='working'>{parts}</g>"
+fn Staircase.unroll(self, cue: Cue, step: Step, reel: Reel) -> Html {
+  number = cue.step
+  color = role_color(cue.turn.before.mover())
+  in_dividend = @figures(step.digit, number + 1, @under(-1), color)
+  fall = [
+    place(cue.joins, Point { x: 0, y: @under(-1) - @under(number - 1) }),
+    place(cue.divides, Point { x: 0, y: 0 }),
+  ]
+  falling =
+    reel.animate(:translate, fall, @figures(step.digit, number + 1, @under(number - 1), color))
+  stretch = [Key { time: cue.divides, values: [0, 1] }, Key { time: cue.leaps, values: [1, 1] }]
+  rope = shifted(@rope_start(number), reel.animate(:scale, stretch, @rope(number)))
+  Html.join([
+    reel.show_from(cue.joins, "{in_dividend}{falling}"),
+    reel.show_from(cue.divides, "{@subtraction(number, step)}{rope}"),
+    reel.show_from(cue.lands, @figures(step.remainder, number + 1, @under(number), :cream)),
+  ])
 }
 
 // Writes a number with one digit to a column, ending in `last_column`.
@@ -119,10 +135,8 @@ fn Staircase.guides(self) -> Html {
   }))
 }
 
+// A rope that starts at the origin.
 fn Staircase.rope(self, step: Int) -> Html {
-  start = @rope_start(step)
   length = @rope_length(step) - 5
-  """
-    <g transform="translate({start.x} {start.y})"><path d="M5 0H{length}" class="rope"/><path d="M5 0H{length}" class="twist"/></g>
-    """
+  "<path d='M5 0H{length}' class='rope'/><path d='M5 0H{length}' class='twist'/>"
 }

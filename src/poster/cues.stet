@@ -1,0 +1,47 @@
+// When each thing happens in the replay, in milliseconds.
+import ../danger { Turn }
+import ../matches { Match }
+import ./motion { Reel }
+
+// One turn, which makes this step of the sum. The fields are in the order that things happen.
+pub data Cue {
+  turn: Turn,
+  step: Int,
+  starts: Int,   // The spotlight finds the fatal digit.
+  picks: Int,    // A card leaves the hand.
+  joins: Int,    // Its digit joins the dividend, and begins to fall.
+  divides: Int,  // It's down, the product is written, and the rope begins to unroll.
+  leaps: Int,    // The rope is taut, and the acrobat jumps.
+  lands: Int,    // The new remainder is written, and the next turn starts.
+}
+
+pub data Cues { turns: List<Cue>, finale: Int, reel: Reel }
+
+// The pause before a choice is longer when there's more to read or to fear.
+const plain_pause = 1800
+const danger_pause = 3000
+const finale_length = 10_000
+
+pub fn Cues.new(played: Match) -> Cues {
+  var turns = List<Cue>(), starts = 0
+  for index, turn in played.turns {
+    follows_near_miss = index > 0 and played.turns[index - 1].is_near_miss()
+    is_tense = index == 0 or follows_near_miss or not turn.deadly_cards().is_empty()
+    picks = starts + if is_tense { danger_pause } else { plain_pause }
+    cue = Cue {
+      turn,
+      step: index + 1,
+      starts,
+      picks,
+      joins: picks + 550,
+      divides: picks + 1100,
+      leaps: picks + 1500,
+      lands: picks + 2100,
+    }
+
+    starts = cue.lands
+    turns.push(cue)
+  }
+
+  Cues { turns, finale: starts, reel: Reel { length: starts + finale_length } }
+}

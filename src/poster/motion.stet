@@ -1,0 +1,64 @@
+// Animation by SMIL, with times in milliseconds. Every animation lasts for the whole reel and then
+// repeats, so they all stay in step. Each element's own attributes are those of the last frame, so
+// a viewer that can't animate shows the finished sum.
+import markup
+import ./lettering { Point }
+
+pub data Reel { length: Int }
+
+// The cases are SVG's names for them.
+pub type Transform = translate | scale | rotate
+
+// A transform's arguments at one moment. Between keys, they change at a steady rate.
+pub data Key { time: Int, values: List<Int> }
+
+pub fn place(time: Int, at: Point) -> Key { Key { time, values: [at.x, at.y] } }
+
+pub fn shifted(to: Point, content: Html) -> Html {
+  "<g transform='translate({to.x} {to.y})'>{content}</g>"
+}
+
+pub fn Reel.show_from(self, start: Int, content: Html) -> Html {
+  @show_between(start, @length, content)
+}
+
+pub fn Reel.show_between(self, start: Int, end: Int, content: Html) -> Html {
+  require 0 <= start < end <= @length
+
+  var keys = List<Key>()
+  if start > 0 { keys.push(Key { time: 0, values: [0] }) }
+  keys.push(Key { time: start, values: [1] })
+  if end < @length { keys.push(Key { time: end, values: [0] }) }
+  "<g opacity='{keys[keys.size - 1].values[0]}'>{@animation(none, keys)}{content}</g>"
+}
+
+// The content holds still before the first key and after the last.
+pub fn Reel.animate(self, transform: Transform, keys: [Key], content: Html) -> Html {
+  require not keys.is_empty()
+
+  last = keys[keys.size - 1]
+  var all: List<Key> = [Key { ..keys[0], time: 0 }]
+  all.extend(keys)
+  all.push(Key { ..last, time: @length })
+  "<g transform='{transform.name}({last.text()})'>{@animation(transform, all)}{content}</g>"
+}
+
+fn Key.text(self) -> Text { @values.map(value => "{value}").join(" ") }
+
+// Animates a transform, or switches the opacity if there's none. An Html won't take data in an
+// animation's `values`, so this builds the tag as text. Only numbers and a case's name go into it.
+fn Reel.animation(self, transform: Transform?, keys: [Key]) -> Html {
+  // A browser silently ignores an animation whose times are out of order.
+  require keys.map(key => key.time).is_sorted()
+
+  tag = match transform {
+    some(kind) => "animateTransform attributeName='transform' type='{kind.name}'"
+    none => "animate attributeName='opacity' calcMode='discrete'"
+  }
+
+  values = keys.map(key => key.text()).join(";")
+  times = keys.map(key => (F64(key.time) / F64(@length)).to_fixed(5)).join(";")
+  markup.any_html(
+    "<{tag} values='{values}' keyTimes='{times}' dur='{@length}ms' repeatCount='indefinite'/>"
+  )
+}
