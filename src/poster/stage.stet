@@ -2,16 +2,13 @@
 import markup
 import ../matches { Match }
 import ./cues { Cues }
+import ./performers
 import ./staircase { Staircase }
 
 const corridor: Html = embed "art/corridor.svg"
-const door: Html = embed "art/door.svg"
 
 pub fn draw(played: Match) -> Html {
   stairs = Staircase(played)
   cues = Cues(played)
-  """
-    {corridor}<g transform="translate(1125 1290)">{door}</g>
-    {stairs.draw(played, cues)}
-    """
+  Html.join([corridor, stairs.draw(played, cues), performers.draw(played, stairs, cues)])
 }

@@ -8,7 +8,7 @@ import ./lettering { Color, Lettering, Point }
 import ./motion { Key, Reel, place, shifted }
 
 // The last rope of a full match ends by the fire door, whatever the size of the hands.
-const bar_y = 452
+const bar_y = 468
 const last_rope_y = 1252
 const last_column_x = 742
 const widest_sum = 550
@@ -43,6 +43,12 @@ fn Staircase.under(self, step: Int) -> Int { @rope_y(step) + @digit_size() * 9 /
 // Where a performer stands on a step's rope.
 pub fn Staircase.perch(self, step: Int) -> Point {
   Point { x: @x(step + 1) + perch_offset, y: @rope_y(step) }
+}
+
+// Where the Monitor stands while the acrobat is on this step's rope. Small steps need two ropes
+// between them, or he'd be standing on the acrobat's head.
+pub fn Staircase.perch_behind(self, step: Int) -> Point {
+  @perch(max(step - if @step_height >= 70 { 1 } else { 2 }, -1))
 }
 
 // A digit keeps the color of the hand that it came from.
