@@ -14,15 +14,40 @@ def make_poster(*options):
     return ElementTree.parse("poster.svg").getroot(), printed
 
 
-def texts(poster, group):
-    """The (x, y, words) of each text in a group."""
-    found = poster.find(f".//*[@id='{group}']").iter(SVG + "text")
-    return [(int(text.get("x")), int(text.get("y")), text.text) for text in found]
+def group(poster, name):
+    return poster.find(f".//*[@id='{name}']")
 
 
-def mark_the_sum(poster):
+def switches(element):
+    """The (moment, opacity) at which an element appears or vanishes. A moment is from 0 to 1."""
+    animation = element.find(SVG + "animate")
+    if animation is None:
+        return []
+    moments = map(float, animation.get("keyTimes").split(";"))
+    return list(zip(moments, animation.get("values").split(";")))
+
+
+def visible_texts(element, moment):
+    """The texts that show at a moment. With no moment, what a viewer that can't animate shows."""
+    opacity = element.get("opacity")
+    for start, value in switches(element):
+        if moment is not None and start <= moment:
+            opacity = value
+    if opacity == "0":
+        return []
+    if element.tag == SVG + "text":
+        return [element]
+    return [text for child in element for text in visible_texts(child, moment)]
+
+
+def words(poster, name, moment):
+    return [text.text for text in visible_texts(group(poster, name), moment)]
+
+
+def mark_the_sum(poster, moment=None):
     """Checks each line of the working and its columns. Returns the divisor and the dividend."""
-    figures = [figure for figure in texts(poster, "working") if figure[2].isdigit()]
+    texts = visible_texts(group(poster, "working"), moment)
+    figures = [(int(t.get("x")), int(t.get("y")), t.text) for t in texts if t.text.isdigit()]
     divisor = int(min(figures)[2])
     figures.remove(min(figures))
     columns = sorted({x for x, _, _ in figures})
@@ -51,11 +76,57 @@ def mark_the_sum(poster):
     return divisor, dividend[0]
 
 
+def cards(poster, role, moment):
+    """The digits that are face up in a hand. Those are printed in ink, and spent ones aren't."""
+    texts = visible_texts(group(poster, role), moment)
+    return [int(text.text) for text in texts if text.get("class") == "ink"]
+
+
+def watch_the_replay(poster, hand_size):
+    """Stops the replay before each choice, and checks the sum, the spotlight and the hands."""
+    divisor, whole = mark_the_sum(poster)
+    digits = [int(digit) for digit in str(whole)]
+    hands = {role: cards(poster, role, 0) for role in ("escapist", "monitor")}
+    assert [len(hand) for hand in hands.values()] == [hand_size, hand_size]
+    scenes = [start for scene in group(poster, "spotlight") for start, on in switches(scene) if on == "1"]
+    *choices, finale = scenes
+    assert len(choices) == len(digits) - 2
+    for turn, moment in enumerate(choices):
+        dividend = int(str(whole)[: turn + 2])
+        assert mark_the_sum(poster, moment) == (divisor, dividend)
+        assert words(poster, "chest", moment) == [str(dividend % divisor)]
+
+        fatal = [digit for digit in range(10) if (10 * dividend + digit) % divisor == 0]
+        spotlight = words(poster, "spotlight", moment)
+        assert [int(word) for word in spotlight if word.isdigit()] == fatal
+        for role, hand in hands.items():
+            assert cards(poster, role, moment) == hand
+            assert words(poster, role, moment).count("FATAL") == sum(card in fatal for card in hand)
+
+        traps = [
+            card
+            for card in hands["escapist"]
+            if turn % 2 == 0 and card not in fatal
+            if any((100 * dividend + 10 * card + reply) % divisor == 0 for reply in hands["monitor"])
+        ]
+        assert words(poster, "escapist", moment).count("TRAP") == len(traps)
+        hands["monitor" if turn % 2 else "escapist"].remove(digits[turn + 2])
+
+    assert mark_the_sum(poster, finale) == (divisor, whole)
+    assert words(poster, "chest", finale) == [str(whole % divisor)]
+    if whole % divisor == 0:
+        assert "CAUGHT!" in words(poster, "spotlight", finale)
+    else:
+        assert "ESCAPED!" in words(poster, "spotlight", finale)
+        assert hands == {"escapist": [], "monitor": []}
+
+
 endings = set()
 for hand in range(3, 9):
     for seed in range(12):
         poster, printed = make_poster("--seed", seed, "--hand", hand, "--deals", 1 + seed % 3)
         divisor, dividend = mark_the_sum(poster)
         assert f"{dividend} ÷ {divisor} = {dividend // divisor} " in printed
+        watch_the_replay(poster, hand)
         endings.add(dividend % divisor == 0)
 assert endings == {True, False}, "these posters should include a catch and an escape"

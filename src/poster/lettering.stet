@@ -2,7 +2,7 @@
 import markup
 
 // The cases are the names of classes in art/style.svg.
-pub type Color = ink | red | cream | gold | blue | chalk
+pub type Color = ink | red | cream | gold | blue | chalk | spent
 
 // The cases are the values of SVG's text-anchor.
 pub type Anchor = start | middle | end

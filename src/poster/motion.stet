@@ -18,6 +18,14 @@ pub fn shifted(to: Point, content: Html) -> Html {
   "<g transform='translate({to.x} {to.y})'>{content}</g>"
 }
 
+// This keeps its own time, apart from the reel.
+pub fn trembling(content: Html) -> Html {
+  shiver: Html = """
+    <animateTransform attributeName="transform" type="rotate" values="0;-5;4;-3;5;0" dur="0.36s" repeatCount="indefinite"/>
+    """
+  "<g>{shiver}{content}</g>"
+}
+
 pub fn Reel.show_from(self, start: Int, content: Html) -> Html {
   @show_between(start, @length, content)
 }

@@ -2,7 +2,9 @@
 import markup
 import ../matches { Match }
 import ./cues { Cues }
+import ./hands
 import ./performers
+import ./spotlight
 import ./staircase { Staircase }
 
 const corridor: Html = embed "art/corridor.svg"
@@ -10,5 +12,11 @@ const corridor: Html = embed "art/corridor.svg"
 pub fn draw(played: Match) -> Html {
   stairs = Staircase(played)
   cues = Cues(played)
-  Html.join([corridor, stairs.draw(played, cues), performers.draw(played, stairs, cues)])
+  Html.join([
+    corridor,
+    stairs.draw(played, cues),
+    spotlight.draw(played, cues),
+    performers.draw(played, stairs, cues),
+    hands.draw(played, stairs, cues),
+  ])
 }

@@ -51,6 +51,11 @@ pub fn Staircase.perch_behind(self, step: Int) -> Point {
   @perch(max(step - if @step_height >= 70 { 1 } else { 2 }, -1))
 }
 
+// The middle of the digit that this step adds to the dividend.
+pub fn Staircase.place_in_dividend(self, step: Int) -> Point {
+  Point { x: @x(step + 1), y: @under(-1) - @digit_size() / 3 }
+}
+
 // A digit keeps the color of the hand that it came from.
 pub table role_color(role: Role) -> Color {
   :escapist => :gold

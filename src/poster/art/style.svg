@@ -7,6 +7,8 @@
   .gold { fill: #f6bd3b }
   .blue { fill: #8fd0ff }
   .chalk { fill: #a9c4c2 }
+  .spent { fill: #12353f }
+  .card { stroke: #07191f; stroke-width: 2 }
   .guide { stroke: #3d6a72; stroke-width: 2; stroke-dasharray: 2 8 }
   .peg { fill: #c22a25; stroke: #f6bd3b; stroke-width: 2 }
   .rope { stroke: #e3b877; stroke-width: 4 }
