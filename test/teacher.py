@@ -110,6 +110,13 @@ def watch_the_replay(poster, hand_size):
             if any((100 * dividend + 10 * card + reply) % divisor == 0 for reply in hands["monitor"])
         ]
         assert words(poster, "escapist", moment).count("TRAP") == len(traps)
+
+        # Once he has landed, the caption calls it a near miss only if he dodged a deadly card.
+        deadly = traps + [card for card in hands["escapist"] if card in fatal]
+        is_near_miss = turn % 2 == 0 and bool(deadly) and digits[turn + 2] not in deadly
+        caption = " ".join(words(poster, "captions", scenes[turn + 1]))
+        assert ("Near miss!" in caption) == is_near_miss
+        assert f"brings down the {digits[turn + 2]}:" in caption
         hands["monitor" if turn % 2 else "escapist"].remove(digits[turn + 2])
 
     assert mark_the_sum(poster, finale) == (divisor, whole)

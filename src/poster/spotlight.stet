@@ -43,7 +43,7 @@ fn outcome(played: Match) -> Html {
   cry = if played.winner == :escapist { "ESCAPED!" } else { "CAUGHT!" }
   Html.join([
     pool,
-    Lettering { size: 31, color: :red }.write(Point { x: 0, y: -18 }, cry),
+    Lettering { size: 28, color: :red }.write(Point { x: 0, y: -18 }, cry),
     Lettering { size: 19, color: :ink }.write(Point { x: 0, y: 10 }, "remainder"),
     Lettering { size: 62, color: :ink }.write(Point { x: 0, y: 68 }, "{played.end.sum.remainder}"),
   ])

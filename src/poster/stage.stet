@@ -1,6 +1,7 @@
 // The middle of the poster, where the featured match is replayed in the school corridor.
 import markup
 import ../matches { Match }
+import ./captions
 import ./cues { Cues }
 import ./hands
 import ./performers
@@ -16,6 +17,7 @@ pub fn draw(played: Match) -> Html {
     corridor,
     stairs.draw(played, cues),
     spotlight.draw(played, cues),
+    captions.draw(played, stairs, cues),
     performers.draw(played, stairs, cues),
     hands.draw(played, stairs, cues),
   ])

@@ -1,0 +1,70 @@
+// The ringmaster's words under the stage, and the stars that mark the near misses.
+import markup
+import ../commentary
+import ../matches { Match }
+import ./cues { Cue, Cues }
+import ./lettering { Lettering, Point }
+import ./motion { Key, shifted }
+import ./staircase { Staircase }
+
+pub fn draw(played: Match, stairs: Staircase, cues: Cues) -> Html {
+  misses = cues.turns.filter(cue => cue.turn.is_near_miss())
+  var marks = List<Html>()
+  for earlier, cue in misses { marks.push(near_miss(cue, earlier, stairs, cues)) }
+  total = Lettering { size: 17, color: :chalk, anchor: :start, is_aside: true }.write(
+    Point { x: 68, y: 948 },
+    "deadly cards dodged: {played.tightness().cards_dodged}",
+  )
+  tally = Lettering { size: 21, color: :gold, anchor: :start }.write(
+    Point { x: 68, y: 882 },
+    "NEAR MISSES",
+  )
+  "<g id='captions'>{running_commentary(played, cues)}</g>{tally}{marks}{cues.reel.show_from(cues.finale, total)}"
+}
+
+// Each caption stays up until the next one is due.
+fn running_commentary(played: Match, cues: Cues) -> Html {
+  opening = caption(
+    "They take turns to bring down a digit. If the sum comes out even, he's caught!",
+    "A trap is a card that would hand the Monitor the fatal digit.",
+  )
+  var lines: List<(Int, Html)> = [(0, opening)]
+  for cue in cues.turns {
+    lines.push((cue.divides, caption(commentary.choice(cue.turn), commentary.near_miss(cue.turn))))
+  }
+
+  lines.push((cues.finale + 1500, caption(commentary.verdict(played), commentary.answer(played))))
+  Html.join(List.filled_by(lines.size, index => {
+    end = if index + 1 < lines.size { lines[index + 1].0 } else { cues.reel.length }
+    cues.reel.show_between(lines[index].0, end, lines[index].1)
+  }))
+}
+
+fn caption(first: Str, second: Text?) -> Html {
+  style = Lettering { size: 27, color: :cream }
+  more = second else return style.fit(Point { x: 600, y: 1405 }, 1090, first)
+  Html.join([
+    style.fit(Point { x: 600, y: 1387 }, 1090, first),
+    Lettering { ..style, color: :gold }.fit(Point { x: 600, y: 1424 }, 1090, more),
+  ])
+}
+
+// A cry beside the acrobat, a star on his rope, and another in the tally.
+fn near_miss(cue: Cue, earlier: Int, stairs: Staircase, cues: Cues) -> Html {
+  reel = cues.reel
+  perch = stairs.perch(cue.step)
+  words = Lettering { size: 21, color: :red }.write(Point { x: 0, y: 7 }, "PHEW!")
+  bubble: Html =
+    "<ellipse rx='54' ry='24' class='cream'/><path d='M-40 8L-66 22L-30 18Z' class='cream'/>{words}"
+  growth = [Key { time: cue.lands, values: [0] }, Key { time: cue.lands + 250, values: [1] }]
+  star: Html = "<use href='#star' transform='scale(.75)' class='gold'/>"
+  Html.join([
+    reel.show_between(
+      cue.lands,
+      cue.lands + 1600,
+      shifted(Point { x: perch.x + 100, y: perch.y - 92 }, bubble),
+    ),
+    shifted(Point { x: perch.x - 58, y: perch.y }, reel.animate(:scale, growth, star)),
+    shifted(Point { x: 83 + 32 * earlier, y: 909 }, reel.animate(:scale, growth, star)),
+  ])
+}
