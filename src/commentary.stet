@@ -22,7 +22,7 @@ pub fn threat(game: Chase) -> Text {
 pub fn choice(turn: Turn) -> Text {
   sum = turn.after().sum
   step = sum.steps[sum.steps.size - 1]
-  "The {turn.before.mover().title} brings down the {turn.card}: "
+  "The {turn.before.mover().title} brings down the {turn.card}, and "
     + "{step.partial} = {step.times} × {sum.divisor} + {step.remainder}."
 }
 

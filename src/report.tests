@@ -32,13 +32,13 @@ test "a replay, checked by hand" {
                --
                10
 
-     1. The 8 is fatal. The Escapist holds it. The Escapist brings down the 7: 77 = 5 × 13 + 12.
+     1. The 8 is fatal. The Escapist holds it. The Escapist brings down the 7, and 77 = 5 × 13 + 12.
         Near miss! He'd have been caught by 1 then 5, or 8.
-     2. No digit is fatal. The Hall Monitor brings down the 5: 125 = 9 × 13 + 8.
-     3. No digit is fatal. The Escapist brings down the 8: 88 = 6 × 13 + 10.
-     4. The 4 is fatal. Nobody holds it. The Hall Monitor brings down the 2: 102 = 7 × 13 + 11.
-     5. The 7 is fatal. Nobody holds it. The Escapist brings down the 1: 111 = 8 × 13 + 7.
-     6. The 8 is fatal. Nobody holds it. The Hall Monitor brings down the 5: 75 = 5 × 13 + 10.
+     2. No digit is fatal. The Hall Monitor brings down the 5, and 125 = 9 × 13 + 8.
+     3. No digit is fatal. The Escapist brings down the 8, and 88 = 6 × 13 + 10.
+     4. The 4 is fatal. Nobody holds it. The Hall Monitor brings down the 2, and 102 = 7 × 13 + 11.
+     5. The 7 is fatal. Nobody holds it. The Escapist brings down the 1, and 111 = 8 × 13 + 7.
+     6. The 8 is fatal. Nobody holds it. The Hall Monitor brings down the 5, and 75 = 5 × 13 + 10.
 
     Escaped! He's out of the fire door, and The Strongman wins.
     98758215 ÷ 13 = 7596785 remainder 10

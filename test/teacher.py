@@ -116,7 +116,7 @@ def watch_the_replay(poster, hand_size):
         is_near_miss = turn % 2 == 0 and bool(deadly) and digits[turn + 2] not in deadly
         caption = " ".join(words(poster, "captions", scenes[turn + 1]))
         assert ("Near miss!" in caption) == is_near_miss
-        assert f"brings down the {digits[turn + 2]}:" in caption
+        assert f"brings down the {digits[turn + 2]}, and" in caption
         hands["monitor" if turn % 2 else "escapist"].remove(digits[turn + 2])
 
     assert mark_the_sum(poster, finale) == (divisor, whole)
