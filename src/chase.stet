@@ -70,6 +70,7 @@ pub fn Chase.winner(self) -> Role? {
 // The game after the player whose turn it is has brought down this card.
 pub fn Chase.after(self, card: Digit) -> Chase {
   require @winner() is none, @choices().has(card)
+  claim result.sum.dividend == 10 * @sum.dividend + card and result.deal == @deal
 
   var sum = @sum
   sum.bring_down(card)

@@ -1,4 +1,22 @@
 import ./deals { Deal }
+import ./tournament { Program, Score }
+
+test "the standings put each figure under its heading" {
+  results = Results {
+    ..tournament.run(Program { seed: 1, deal_count: 1, hand_size: 3 }),
+    scores: [
+      Score { act: :parrot, escapes: 1, catches: 2 },
+      Score { act: :hoarder, escapes: 7, catches: 5 },
+    ],
+  }
+
+  expect standings(results) == """
+       Act          Wins  Escapes  Catches
+    1  The Hoarder    12        7        5  Will only part with a spare
+    2  The Parrot      3        1        2  Echoes the last digit, roughly
+
+    """
+}
 
 test "a replay, checked by hand" {
   deal = Deal { divisor: 13, opening: 98, escapist: [1, 7, 8], monitor: [2, 5, 5] }

@@ -40,6 +40,9 @@ fn play_round(deal: Deal) -> List<Match> {
 
 // Of matches that are equally tight, the earliest stays featured.
 fn Results.record(edit self, played: Match) {
+  claim @match_count == old @match_count + 1
+  claim @scores.sum(score => score.escapes + score.catches)
+    == (old @scores).sum(score => score.escapes + score.catches) + 1
   claim @featured == played or @featured == old @featured
   claim @featured.tightness().near_misses >= played.tightness().near_misses
   claim @featured.tightness().near_misses >= (old @featured).tightness().near_misses

@@ -1,6 +1,7 @@
 #!/usr/bin/env python3
 """Reads posters from the built program as a teacher would, by where the figures are on the page."""
 import os
+import re
 import subprocess
 from collections import defaultdict
 from xml.etree import ElementTree
@@ -128,10 +129,23 @@ def watch_the_replay(poster, hand_size):
         assert hands == {"escapist": [], "monitor": []}
 
 
+def compare_the_standings(poster, printed, deal_count):
+    """The poster bills what was printed, and each of the 30 matches of a deal has one winner."""
+    rows = re.findall(r"^(\d)  (.+?) +(\d+) +(\d+) +(\d+)  (.+)$", printed, re.MULTILINE)
+    assert len(rows) == 6 and sum(int(row[2]) for row in rows) == 30 * deal_count
+    expected = []
+    for place, act, wins, escapes, catches, billing in rows:
+        total = "1 win" if wins == "1" else f"{wins} wins"
+        expected += [place, act, billing, total, f"{escapes} fleeing, {catches} hunting"]
+    assert words(poster, "standings", None) == expected
+
+
 endings = set()
 for hand in range(3, 9):
     for seed in range(12):
-        poster, printed = make_poster("--seed", seed, "--hand", hand, "--deals", 1 + seed % 3)
+        deal_count = 1 + seed % 3
+        poster, printed = make_poster("--seed", seed, "--hand", hand, "--deals", deal_count)
+        compare_the_standings(poster, printed, deal_count)
         divisor, dividend = mark_the_sum(poster)
         assert f"{dividend} ÷ {divisor} = {dividend // divisor} " in printed
         watch_the_replay(poster, hand)

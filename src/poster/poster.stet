@@ -48,7 +48,7 @@ fn bill(results: Results) -> Html {
     1080,
     report.summary(results),
   )
-  "{heading}{entries}{small_print}"
+  "{heading}<g id='standings'>{entries}</g>{small_print}"
 }
 
 fn entry(standing: Standing, at: Point) -> Html {
