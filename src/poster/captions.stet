@@ -19,7 +19,8 @@ pub fn draw(played: Match, stairs: Staircase, cues: Cues) -> Html {
     Point { x: 68, y: 882 },
     "NEAR MISSES",
   )
-  "<g id='captions'>{running_commentary(played, cues)}</g>{tally}{marks}{cues.reel.show_from(cues.finale, total)}"
+  final_total = cues.reel.show_from(cues.finale, total)
+  "<g id='captions'>{running_commentary(played, cues)}</g>{tally}{marks}{final_total}"
 }
 
 // Each caption stays up until the next one is due.
