@@ -12,3 +12,14 @@
 5. Each pair of acts plays the same deals from both sides, and the standings count every match once.
 6. Every near miss is real, and no match had more of them than the featured one.
 7. The same options give the same show.
+
+## Other rules that a user would notice
+- A deal has a divisor from 11 to 19, a two-digit opening that's larger and isn't a multiple of it, and two hands from a deck with three of each digit.
+- With the same seed and hand size, a longer tournament begins with the same deals.
+- An act that likes several cards equally plays the lowest.
+- The Escapist can be forced to bring down the fatal digit himself, and that's a win for the Monitor.
+- Acts are ranked by wins, and those that are level share a place.
+- Among matches with equally many near misses, the featured one dodged the most deadly cards, then lasted longest, then came first. If a tiny tournament has no near miss, it still features a match, and says that it had none.
+- A step that the divisor doesn't go into is written out in full, with 0 taken away.
+- A viewer that can't animate shows the finished sum.
+- The poster replaces any file of that name. If it can't be saved, nothing is printed but the error, and the exit code is 1. A bad option exits with 2.
