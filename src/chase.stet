@@ -72,6 +72,11 @@ pub fn Chase.after(self, card: Digit) -> Chase {
   require @winner() is none, @choices().has(card)
   claim result.sum.dividend == 10 * @sum.dividend + card and result.deal == @deal
 
+  // The hands run out before the dividend can overflow.
+  claim never panics
+
+  prove @sum.steps.size <= 16
+  prove 10.power(@sum.steps.size + 1) <= 10.power(17)
   var sum = @sum
   sum.bring_down(card)
   match @mover() {

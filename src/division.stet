@@ -32,6 +32,9 @@ pub type Sum {
   claim @remainder == @steps[@steps.size - 1].remainder
   claim @dividend == @quotient * @divisor + @remainder and @remainder < @divisor
 
+  // The dividend has one more digit than the sum has steps.
+  claim 0 <= @quotient <= @dividend < 10.power(@steps.size + 1)
+
 spec fn is_right(step: Step, divisor: Int) -> Bool {
   step.product == step.times * divisor
     and step.remainder == step.partial - step.product
