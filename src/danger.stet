@@ -5,7 +5,7 @@ import ./division { Digit }
 spec fn comes_out_even(game: Chase, number: Int) -> Bool { number % game.sum.divisor == 0 }
 
 // The card finishes him itself, or it lets the Monitor do so with the next one.
-spec fn would_finish_him(game: Chase, card: Digit) -> Bool {
+pub spec fn would_finish_him(game: Chase, card: Digit) -> Bool {
   next = 10 * game.sum.remainder + card
   comes_out_even(game, next)
     or any reply in game.monitor { comes_out_even(game, 10 * (next % game.sum.divisor) + reply) }
@@ -34,6 +34,10 @@ pub fn Turn.after(self) -> Chase { @before.after(@card) }
 
 // The deadly cards in the Escapist's hand. There are none when it isn't his turn.
 pub fn Turn.deadly_cards(self) -> List<Digit> {
+  claim result == @before.escapist.filter(
+    card => @before.mover() == :escapist and would_finish_him(@before, card)
+  )
+
   if @before.mover() == :monitor { return [] }
   @before.escapist.filter(card => is_deadly(@before, card))
 }

@@ -1,7 +1,7 @@
 // One match between two acts, and how tight it was.
 import ./acts { Act }
 import ./chase { Chase, Role }
-import ./danger { Turn }
+import ./danger { Turn, would_finish_him }
 import ./deals { Deal }
 
 pub type Match {
@@ -69,6 +69,46 @@ pub fn Match.act(self, role: Role) -> Act {
   }
 }
 
+// He isn't caught on this turn, or by the reply to it.
+spec fn Match.survives(self, index: Int) -> Bool { @winner == :escapist or @turns.size > index + 2 }
+
+// What happened next bears out the billing: he lives through every near miss.
+pub proof fn near_misses_are_survived(played: Match, index: Int) {
+  require 0 <= index < played.turns.size, played.turns[index].is_near_miss()
+  claim played.survives(index)
+
+  only_deadly_cards_finish_him(played, index)
+}
+
+// The danger is real too, since a deadly card does finish him whenever he plays one.
+pub proof fn only_deadly_cards_finish_him(played: Match, index: Int) {
+  require 0 <= index < played.turns.size, played.turns[index].before.mover() == :escapist
+
+  spec turn = played.turns[index]
+  claim played.survives(index) == not would_finish_him(turn.before, turn.card)
+
+  if played.turns.get(index + 1) is some(reply) {
+    prove reply.before == turn.after()
+    prove index % 2 == 0
+    prove reply.card == played.monitor.choose(reply.before)
+    prove reply.before.mover() == :monitor and reply.before.monitor == turn.before.monitor
+    prove reply.before.sum.divisor == turn.before.sum.divisor
+    prove reply.before.sum.remainder
+      == (10 * turn.before.sum.remainder + turn.card) % turn.before.sum.divisor
+    prove reply.after().sum.remainder
+      == (10 * reply.before.sum.remainder + reply.card) % reply.before.sum.divisor
+    prove (reply.after().winner() == :monitor) == would_finish_him(turn.before, turn.card)
+    if index + 2 < played.turns.size {
+      prove played.turns[index + 2].before == reply.after()
+    } else {
+      prove played.end == reply.after()
+    }
+  } else {
+    prove played.end == turn.after()
+    prove played.winner == :monitor
+  }
+}
+
 // Matches are compared by these fields, in this order.
 pub data Tightness { near_misses: Int, cards_dodged: Int, turns: Int }
 
@@ -76,6 +116,9 @@ Tightness is Ordered
 
 pub fn Match.tightness(self) -> Tightness {
   claim result.near_misses == @turns.count(turn => turn.is_near_miss())
+  claim result.cards_dodged
+    == @turns.sum(turn => if turn.is_near_miss() { turn.deadly_cards().size } else { 0 })
+  claim result.turns == @turns.size
 
   misses = @turns.filter(turn => turn.is_near_miss())
   Tightness {
