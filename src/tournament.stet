@@ -13,7 +13,31 @@ pub data Score { act: Act, escapes: Int, catches: Int }
 pub fn Score.wins(self) -> Int { @escapes + @catches }
 
 // Only the tightest match is kept, so a long tournament needs no more memory than a short one.
-pub data Results { program: Program, match_count: Int, scores: List<Score>, featured: Match }
+pub data Results {
+  program: Program,
+  match_count: Int,
+  scores: List<Score>,
+  featured: Match,
+  history: ProofOnly<List<Match>> = proof_only([]),  // Every match, in the order of play.
+}
+
+// Each act has one score, which counts the matches that it won on each side.
+spec fn Results.is_tallied(self) -> Bool {
+  @match_count == @history.size and @scores.size == Act.all.size and every act: Act {
+    score = @scores[Int(act)]
+    score.act == act
+      and score.escapes == @history.count(played => is_escape_by(played, act))
+      and score.catches == @history.count(played => is_catch_by(played, act))
+  }
+}
+
+spec fn is_escape_by(played: Match, act: Act) -> Bool {
+  played.escapist == act and played.end.sum.remainder != 0
+}
+
+spec fn is_catch_by(played: Match, act: Act) -> Bool {
+  played.monitor == act and played.end.sum.remainder == 0
+}
 
 data Pairing { escapist: Act, monitor: Act }
 
@@ -40,6 +64,8 @@ fn play_round(deal: Deal) -> List<Match> {
 
 // Of matches that are equally tight, the earliest stays featured.
 fn Results.record(edit self, played: Match) {
+  proved require @is_tallied()
+  claim @history == old @history + [played] and @is_tallied()
   claim @match_count == old @match_count + 1
   claim @scores.sum(score => score.escapes + score.catches)
     == (old @scores).sum(score => score.escapes + score.catches) + 1
@@ -47,6 +73,7 @@ fn Results.record(edit self, played: Match) {
   claim @featured.tightness().near_misses >= played.tightness().near_misses
   claim @featured.tightness().near_misses >= (old @featured).tightness().near_misses
 
+  @history = proof_only(@history + [played])
   @match_count += 1
   edit score = @scores[Int(played.act(played.winner))]
   match played.winner {
@@ -57,7 +84,36 @@ fn Results.record(edit self, played: Match) {
   if played.tightness() > @featured.tightness() { @featured = played }
 }
 
+fn Results.record_round(edit self, round: [Match]) {
+  proved require @is_tallied()
+  claim @history == old @history + round and @is_tallied()
+  claim @scores.sum(score => score.escapes + score.catches)
+    == (old @scores).sum(score => score.escapes + score.catches) + round.size
+
+  for index, played in round {
+    invariant @history == old @history + round[..index] and @is_tallied()
+    invariant @scores.sum(score => score.escapes + score.catches)
+      == (old @scores).sum(score => score.escapes + score.catches) + index
+
+    @record(played)
+  }
+}
+
 pub fn run(program: Program) -> Results {
+  claim result.program == program
+
+  // Each deal has a round, in which each of the 30 pairings plays it.
+  claim result.history.size == 30 * program.deal_count
+  claim every i, played in result.history {
+    played.end.deal == deals.deal(program.seed, i / 30, program.hand_size)
+      and played.escapist == pairings[i % 30].escapist
+      and played.monitor == pairings[i % 30].monitor
+  }
+
+  // Every win goes to the act that earned it, and none is lost or counted twice.
+  claim result.is_tallied()
+  claim result.scores.sum(score => score.escapes + score.catches) == result.match_count
+
   first_round = play_round(program.deal(0))
   var results = Results {
     program,
@@ -66,9 +122,17 @@ pub fn run(program: Program) -> Results {
     featured: first_round[0],
   }
 
-  for played in first_round { results.record(played) }
+  results.record_round(first_round)
   for number in 1..program.deal_count {
-    for played in play_round(program.deal(number)) { results.record(played) }
+    invariant results.is_tallied() and results.history.size == 30 * number
+    invariant results.scores.sum(score => score.escapes + score.catches) == results.match_count
+    invariant every i, played in results.history {
+      played.end.deal == deals.deal(program.seed, i / 30, program.hand_size)
+        and played.escapist == pairings[i % 30].escapist
+        and played.monitor == pairings[i % 30].monitor
+    }
+
+    results.record_round(play_round(program.deal(number)))
   }
 
   results

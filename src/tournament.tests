@@ -15,15 +15,10 @@ fn all_matches(program: Program) -> List<Match> {
   all
 }
 
-test "the results agree with a plain list of every match" (
-  seed: Int,
-  deal_count: FewDeals,
-  hand_size: HandSize,
-) {
-  program = Program { seed, deal_count, hand_size }
+fn compare_with_plain_list(program: Program) {
   results = run(program)
   all = all_matches(program)
-  expect results.match_count == 30 * deal_count
+  expect results.match_count == 30 * program.deal_count
   expect results.scores == Act.all.map(act => Score {
     act,
     escapes: all.count(played => played.escapist == act and played.end.sum.remainder != 0),
@@ -33,6 +28,20 @@ test "the results agree with a plain list of every match" (
   best = results.featured.tightness()
   expect all.all(played => played.tightness() <= best)
   expect all.first_where(played => played.tightness() == best) == results.featured
+}
+
+test "the results agree with a plain list of every match" (
+  seed: Int,
+  deal_count: FewDeals,
+  hand_size: HandSize,
+) {
+  compare_with_plain_list(Program { seed, deal_count, hand_size })
+}
+
+// With small hands, many matches tie for the tightest.
+test "so do the results of a long tournament" {
+  compare_with_plain_list(Program { seed: 1, deal_count: 40, hand_size: 6 })
+  compare_with_plain_list(Program { seed: 2, deal_count: 300, hand_size: 3 })
 }
 
 test "acts that are level share a place" {
