@@ -1,7 +1,7 @@
 // Every act meets every other on every deal, from both sides.
 import ./acts { Act }
 import ./deals { Deal, HandSize }
-import ./matches { Match }
+import ./matches { Match, Tightness }
 
 pub type DealCount = Int where it >= 1, "must be at least 1"
 
@@ -39,6 +39,25 @@ spec fn is_catch_by(played: Match, act: Act) -> Bool {
   played.monitor == act and played.end.sum.remainder == 0
 }
 
+// The featured match was played, it's tighter than all before it, and none after it is tighter.
+spec fn Results.features_the_tightest(self) -> Bool {
+  any at in 0..@history.size {
+    @history[at] == @featured and is_first_tightest(@history, at)
+  }
+}
+
+spec fn is_first_tightest(all: [Match], at: Int) -> Bool {
+  0 <= at < all.size
+    and every other in all { not is_tighter(other.tightness(), all[at].tightness()) }
+    and every i in 0..at { is_tighter(all[at].tightness(), all[i].tightness()) }
+}
+
+spec fn is_tighter(a: Tightness, b: Tightness) -> Bool {
+  if a.near_misses != b.near_misses { return a.near_misses > b.near_misses }
+  if a.cards_dodged != b.cards_dodged { return a.cards_dodged > b.cards_dodged }
+  a.turns > b.turns
+}
+
 data Pairing { escapist: Act, monitor: Act }
 
 const pairings: List<Pairing> = Act.all.flat_map(escapist => {
@@ -65,7 +84,8 @@ fn play_round(deal: Deal) -> List<Match> {
 // Of matches that are equally tight, the earliest stays featured.
 fn Results.record(edit self, played: Match) {
   proved require @is_tallied()
-  claim @history == old @history + [played] and @is_tallied()
+  proved require if @history.is_empty() { @featured == played } else { @features_the_tightest() }
+  claim @history == old @history + [played] and @is_tallied() and @features_the_tightest()
   claim @match_count == old @match_count + 1
   claim @scores.sum(score => score.escapes + score.catches)
     == (old @scores).sum(score => score.escapes + score.catches) + 1
@@ -86,12 +106,19 @@ fn Results.record(edit self, played: Match) {
 
 fn Results.record_round(edit self, round: [Match]) {
   proved require @is_tallied()
-  claim @history == old @history + round and @is_tallied()
+  proved require if @history.is_empty() {
+    round.first() == @featured
+  } else {
+    @features_the_tightest()
+  }
+
+  claim @history == old @history + round and @is_tallied() and @features_the_tightest()
   claim @scores.sum(score => score.escapes + score.catches)
     == (old @scores).sum(score => score.escapes + score.catches) + round.size
 
   for index, played in round {
     invariant @history == old @history + round[..index] and @is_tallied()
+    invariant if @history.is_empty() { @featured == round[0] } else { @features_the_tightest() }
     invariant @scores.sum(score => score.escapes + score.catches)
       == (old @scores).sum(score => score.escapes + score.catches) + index
 
@@ -114,6 +141,12 @@ pub fn run(program: Program) -> Results {
   claim result.is_tallied()
   claim result.scores.sum(score => score.escapes + score.catches) == result.match_count
 
+  // No match with more near misses is passed over.
+  claim result.features_the_tightest()
+  claim every played in result.history {
+    played.tightness().near_misses <= result.featured.tightness().near_misses
+  }
+
   first_round = play_round(program.deal(0))
   var results = Results {
     program,
@@ -125,6 +158,7 @@ pub fn run(program: Program) -> Results {
   results.record_round(first_round)
   for number in 1..program.deal_count {
     invariant results.is_tallied() and results.history.size == 30 * number
+    invariant results.features_the_tightest()
     invariant results.scores.sum(score => score.escapes + score.catches) == results.match_count
     invariant every i, played in results.history {
       played.end.deal == deals.deal(program.seed, i / 30, program.hand_size)
