@@ -17,6 +17,9 @@ const highest_divisor = 19
 // A deal depends on its number and not on the deals before it, so a longer tournament with the same
 // seed begins with the same deals.
 pub fn deal(seed: Int, number: Int, hand_size: HandSize) -> Deal {
+  claim 11 <= result.divisor <= 19 and result.opening > result.divisor
+  claim result.escapist.size == hand_size and result.monitor.size == hand_size
+
   var rng = random.stream(seed, number)
   divisor = rng.between(lowest_divisor, highest_divisor)
   var opening = divisor

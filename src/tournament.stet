@@ -178,6 +178,15 @@ pub data Standing { place: Int, score: Score }
 
 // The acts with the most wins come first. Acts that are level share a place.
 pub fn Results.standings(self) -> List<Standing> {
+  claim is_permutation(result.map(row => row.score), @scores)
+  claim every i in 1..result.size { result[i - 1].score.wins() >= result[i].score.wins() }
+  claim every row in result {
+    row.place
+      == 1 + @scores.count(
+        other => other.escapes + other.catches > row.score.escapes + row.score.catches
+      )
+  }
+
   @scores.sorted_by(score => -score.wins()).map(score => {
     Standing { place: 1 + @scores.count(other => other.wins() > score.wins()), score }
   })
