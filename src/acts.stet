@@ -2,6 +2,7 @@
 import ./chase { Chase }
 import ./danger { pounce }
 import ./division { Digit }
+import ./tastes { catching_replies, ends_in_catch, leaves, liking }
 
 pub table Act | title: Str               | billing: Str {
   hoarder     | "The Hoarder"            | "Will only part with a spare"
@@ -27,6 +28,15 @@ pub fn Act.choose(self, game: Chase) -> Digit {
     game.escapist.all(card => is_fatal(game, card))
   }
 
+  // Otherwise no harmless card is more to the act's taste, or as much so and lower.
+  claim if not is_fatal(game, result) {
+    every card in game.choices() {
+      is_fatal(game, card)
+        or liking(self, game, card) < liking(self, game, result)
+        or (liking(self, game, card) == liking(self, game, result) and card >= result)
+    }
+  }
+
   if game.mover() == :monitor and pounce(game) is some(fatal) { return fatal }
   harmless = game.choices().filter(card => game.sum.fatal_digit() != card)
   harmless.max_by(card => (@appeal(game, card), -card)) else game.choices()[0]
@@ -37,6 +47,16 @@ spec fn is_fatal(game: Chase, card: Digit) -> Bool {
 }
 
 fn Act.appeal(self, game: Chase, card: Digit) -> Int {
+  proved require game.winner() is none and game.choices().has(card)
+  claim if not is_fatal(game, card) { result == liking(self, game, card) }
+
+  spec next = game.after(card)
+  prove next.sum.divisor == game.sum.divisor and next.mover() != game.mover()
+  prove next.sum.remainder == leaves(game.sum.divisor, game.sum.remainder, card)
+  prove next.choices() == game.hand(next.mover())
+  prove game.choices().find(card) is some(at)
+    and next.hand(game.mover()) == game.choices().without(at)
+  prove game.sum.dividend % 10 == game.sum.steps[game.sum.steps.size - 1].digit
   match self {
     :hoarder => game.choices().count(other => other == card)
     :coward => game.after(card).sum.shortfall()
@@ -52,7 +72,27 @@ fn Act.appeal(self, game: Chase, card: Digit) -> Int {
 
 // How many of the next player's cards lead to a catch, at once or on the move after.
 fn dooming_replies(game: Chase) -> Int {
+  spec other_hand = if game.mover() == :monitor { game.escapist } else { game.monitor }
+  claim if game.sum.remainder != 0 {
+    result == catching_replies(
+      game.sum.divisor,
+      game.sum.remainder,
+      game.mover(),
+      game.choices(),
+      other_hand,
+    )
+  }
+
   if game.winner() is not none { return 0 }
+  prove every reply in game.choices() {
+    is_caught_by_next_move(game.after(reply)) == ends_in_catch(
+      game.sum.divisor,
+      leaves(game.sum.divisor, game.sum.remainder, reply),
+      game.mover(),
+      other_hand,
+    )
+  }
+
   game.choices().count(reply => is_caught_by_next_move(game.after(reply)))
 }
 

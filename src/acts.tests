@@ -45,6 +45,53 @@ test "as the Monitor, Madame leaves him no safe card" {
   expect Act.madame.choose(staged(deal, [2])) == 6
 }
 
+// Dividing by 17, both 22 and 209 leave 5, and these are the choices:
+//   card        2   3  4  6   8  9
+//   leaves      1   2  3  5   7  8
+//   then fatal  7   -  4  1   -  5
+//   shortfall   7  14  4  1  15  5
+fn flee(act: Act, escapist: [Digit], monitor: [Digit]) -> Digit {
+  act.choose(staged(Deal { divisor: 17, opening: 22, escapist, monitor }, []))
+}
+
+fn hunt(act: Act, escapist: [Digit], monitor: [Digit]) -> Digit {
+  act.choose(staged(Deal { divisor: 17, opening: 20, escapist: escapist + [9], monitor }, [9]))
+}
+
+test "as the Monitor, the Coward still runs for the largest shortfall" {
+  expect hunt(:coward, [0, 4, 5, 7], [2, 3, 4, 8, 9]) == 8
+  expect hunt(:coward, [0, 4, 5, 7], [2, 3, 4, 6, 9]) == 3
+  expect hunt(:coward, [4, 4], [4, 6, 9]) == 9  // The 4 would have won.
+}
+
+test "as the Monitor, the Daredevil makes one of the Escapist's cards fatal" {
+  expect hunt(:daredevil, [0, 3, 4], [2, 4, 8, 9]) == 4
+  expect hunt(:daredevil, [0, 3, 5], [2, 4, 8, 9]) == 9
+  expect hunt(:daredevil, [0, 3, 6], [2, 4, 8, 9]) == 2
+}
+
+test "as the Monitor, the Daredevil doesn't care whether he holds that digit too" {
+  expect hunt(:daredevil, [0, 4], [2, 4, 4]) == 4
+  expect hunt(:daredevil, [0, 3], [2, 4, 4]) == 2
+}
+
+test "as the Escapist, the Daredevil keeps a fatal digit, unless the Monitor has one too" {
+  expect flee(:daredevil, [2, 4, 4], [0, 0, 3]) == 4
+  expect flee(:daredevil, [2, 3, 4], [0, 0, 3]) == 2  // He can't both play his 4 and keep it.
+  expect flee(:daredevil, [2, 4, 4], [0, 0, 4]) == 2
+  expect flee(:daredevil, [2, 3, 4], [0, 0, 7]) == 3
+}
+
+test "as the Monitor, Madame counts each card that would get him caught" {
+  expect hunt(:madame, [5, 5, 7], [2, 2, 9, 9]) == 9
+  expect hunt(:madame, [5, 7, 7], [2, 2, 9, 9]) == 2
+}
+
+test "as the Monitor, the Hoarder and the Strongman go by their own hands" {
+  expect hunt(:hoarder, [2, 2, 2], [2, 6, 6, 9]) == 6
+  expect hunt(:strongman, [2, 2, 2], [2, 6, 6, 9]) == 9
+}
+
 test "every act pounces" { expect each(Act.all).choose(staged(sample, [1])) == 5 }
 
 test "an Escapist with nothing else has to play the fatal digit" {
