@@ -1,4 +1,5 @@
-import ./deals { Deal }
+import ./acts { Act }
+import ./deals { Deal, HandSize }
 import ./tournament { Program, Score }
 
 test "the standings put each figure under its heading" {
@@ -62,4 +63,91 @@ test "a replay, checked by hand" {
     98758215 ÷ 13 = 7596785 remainder 10
 
     """
+}
+
+test "a replay with a step that takes 0 away, and a catch" {
+  deal = Deal { divisor: 17, opening: 18, escapist: [2, 2, 5], monitor: [3, 5, 6] }
+  expect replay(matches.play(deal, :hoarder, :parrot)) == """
+    THE TIGHTEST MATCH: 1 near miss, 1 deadly card dodged
+    Escapist      The Hoarder  2 2 5
+    Hall Monitor  The Parrot   3 5 6
+
+          10725
+       ________
+    17 ) 182325
+        -17
+         --
+          12
+          -0
+          --
+          123
+         -119
+          ---
+            42
+           -34
+            --
+             85
+            -85
+             --
+              0
+
+     1. The 7 is fatal. Nobody holds it. The Escapist brings down the 2, and 12 = 0 × 17 + 12.
+        Near miss! He'd have been caught by 5 then 3.
+     2. No digit is fatal. The Hall Monitor brings down the 3, and 123 = 7 × 17 + 4.
+     3. No digit is fatal. The Escapist brings down the 2, and 42 = 2 × 17 + 8.
+     4. The 5 is fatal. They both hold it. The Hall Monitor brings down the 5, and 85 = 5 × 17 + 0.
+
+    Caught! The sum comes out even, and The Parrot wins.
+    182325 ÷ 17 = 10725 exactly
+
+    """
+}
+
+// Checks each line, and the column that it ends in, against the divisor and the dividend alone.
+fn mark_the_working(sum: Sum) {
+  text = working(sum)
+  lines = text.lines().map(line => ("{line.trim_start()}", line.size))
+  (divisor, digits) = (sum.divisor, "{sum.dividend}")
+  margin = "{divisor} ) ".size
+  edge = margin + digits.size
+  var expected: List<(Text, Int)> = [
+    ("{sum.dividend / divisor}", edge),
+    ("_".repeat(digits.size + 2), edge),
+    ("{divisor} ) {digits}", edge),
+  ]
+  for used in 2..=digits.size {
+    so_far = sum.dividend / 10.pow(digits.size - used)
+    product = so_far / divisor % 10 * divisor
+    partial = "{product + so_far % divisor}"
+    if used > 2 { expected.push((partial, margin + used)) }
+    expected.push(("-{product}", margin + used))
+    expected.push(("-".repeat(partial.size), margin + used))
+  }
+
+  expected.push(("{sum.dividend % divisor}", edge))
+  expect lines == expected
+}
+
+test "the working of any match is set out in its columns" (
+  seed: Int,
+  hand_size: HandSize,
+  escapist: Act,
+  monitor: Act,
+) {
+  mark_the_working(matches.play(deals.deal(seed, 0, hand_size), escapist, monitor).end.sum)
+}
+
+test "so is each step that a deal's divisor allows, both last and with another below it" {
+  for divisor in 11..=19 {
+    for remainder in 1..divisor {
+      for digit in 0..=9 {
+        var sum = Sum(divisor, divisor + remainder)
+        sum.bring_down(digit)
+        mark_the_working(sum)
+        if sum.remainder == 0 { continue }
+        sum.bring_down(digit)
+        mark_the_working(sum)
+      }
+    }
+  }
 }
