@@ -6,7 +6,19 @@ import subprocess
 from collections import defaultdict
 from xml.etree import ElementTree
 
-SVG = "{http://www.w3.org/2000/svg}"
+from viewer import appearances, texts
+
+# The posters have to include each of these, or some of the checks would never run.
+CASES = {
+    "a catch",
+    "an escape",
+    "no fatal digit",
+    "Nobody holds it",
+    "The Escapist holds it",
+    "The Monitor holds it",
+    "They both hold it",
+}
+seen = set()
 
 
 def make_poster(*options):
@@ -19,30 +31,17 @@ def group(poster, name):
     return poster.find(f".//*[@id='{name}']")
 
 
-def switches(element):
-    """The (moment, opacity) at which an element appears or vanishes. A moment is from 0 to 1."""
-    animation = element.find(SVG + "animate")
-    if animation is None:
-        return []
-    moments = map(float, animation.get("keyTimes").split(";"))
-    return list(zip(moments, animation.get("values").split(";")))
-
-
 def visible_texts(element, moment):
-    """The texts that show at a moment. With no moment, what a viewer that can't animate shows."""
-    opacity = element.get("opacity")
-    for start, value in switches(element):
-        if moment is not None and start <= moment:
-            opacity = value
-    if opacity == "0":
-        return []
-    if element.tag == SVG + "text":
-        return [element]
-    return [text for child in element for text in visible_texts(child, moment)]
+    return [sight.element for sight in texts(element, moment)]
 
 
 def words(poster, name, moment):
     return [text.text for text in visible_texts(group(poster, name), moment)]
+
+
+def trembling_digits(poster, name, moment):
+    sights = texts(group(poster, name), moment)
+    return [int(sight.element.text) for sight in sights if sight.is_trembling]
 
 
 def mark_the_sum(poster, moment=None):
@@ -83,13 +82,33 @@ def cards(poster, role, moment):
     return [int(text.text) for text in texts if text.get("class") == "ink"]
 
 
+def holder(digit, hands):
+    if digit in hands["escapist"]:
+        return "They both hold it" if digit in hands["monitor"] else "The Escapist holds it"
+    return "The Monitor holds it" if digit in hands["monitor"] else "Nobody holds it"
+
+
+def check_the_spotlight(poster, moment, divisor, dividend, fatal, hands):
+    lowest = 10 * (dividend % divisor)
+    if fatal:
+        (digit,) = fatal
+        even = lowest + digit
+        reason = f"{even} = {even // divisor} × {divisor}"
+        expected = ["FATAL DIGIT", str(digit), holder(digit, hands), reason]
+    else:
+        expected = ["NO FATAL", "DIGIT", f"No multiple of {divisor}", f"from {lowest} to {lowest + 9}"]
+    assert words(poster, "spotlight", moment) == expected
+    assert trembling_digits(poster, "spotlight", moment) == fatal
+    seen.add(holder(fatal[0], hands) if fatal else "no fatal digit")
+
+
 def watch_the_replay(poster, hand_size):
     """Stops the replay before each choice, and checks the sum, the spotlight and the hands."""
     divisor, whole = mark_the_sum(poster)
     digits = [int(digit) for digit in str(whole)]
     hands = {role: cards(poster, role, 0) for role in ("escapist", "monitor")}
     assert [len(hand) for hand in hands.values()] == [hand_size, hand_size]
-    scenes = [start for scene in group(poster, "spotlight") for start, on in switches(scene) if on == "1"]
+    scenes = [start for scene in group(poster, "spotlight") for start in appearances(scene)]
     *choices, finale = scenes
     assert len(choices) == len(digits) - 2
     for turn, moment in enumerate(choices):
@@ -98,11 +117,12 @@ def watch_the_replay(poster, hand_size):
         assert words(poster, "chest", moment) == [str(dividend % divisor)]
 
         fatal = [digit for digit in range(10) if (10 * dividend + digit) % divisor == 0]
-        spotlight = words(poster, "spotlight", moment)
-        assert [int(word) for word in spotlight if word.isdigit()] == fatal
+        for instant in (moment, scenes[turn + 1] - 1):
+            check_the_spotlight(poster, instant, divisor, dividend, fatal, hands)
         for role, hand in hands.items():
             assert cards(poster, role, moment) == hand
             assert words(poster, role, moment).count("FATAL") == sum(card in fatal for card in hand)
+            assert trembling_digits(poster, role, moment) == [card for card in hand if card in fatal]
 
         traps = [
             card
@@ -140,7 +160,6 @@ def compare_the_standings(poster, printed, deal_count):
     assert words(poster, "standings", None) == expected
 
 
-endings = set()
 for hand in range(3, 9):
     for seed in range(12):
         deal_count = 1 + seed % 3
@@ -149,5 +168,5 @@ for hand in range(3, 9):
         divisor, dividend = mark_the_sum(poster)
         assert f"{dividend} ÷ {divisor} = {dividend // divisor} " in printed
         watch_the_replay(poster, hand)
-        endings.add(dividend % divisor == 0)
-assert endings == {True, False}, "these posters should include a catch and an escape"
+        seen.add("an escape" if dividend % divisor else "a catch")
+assert seen == CASES, f"no poster had {CASES - seen}"
