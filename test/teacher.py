@@ -4,9 +4,15 @@ import os
 import re
 import subprocess
 from collections import defaultdict
+from copy import deepcopy
 from xml.etree import ElementTree
 
-from viewer import appearances, texts
+from viewer import SVG, appearances, texts
+
+ROLES = {"escapist": "Escapist", "monitor": "Hall Monitor"}
+
+# By this many milliseconds into the finale, everyone has stopped moving.
+SETTLED = 2000
 
 # The posters have to include each of these, or some of the checks would never run.
 CASES = {
@@ -82,71 +88,148 @@ def cards(poster, role, moment):
     return [int(text.text) for text in texts if text.get("class") == "ink"]
 
 
-def holder(digit, hands):
-    if digit in hands["escapist"]:
-        return "They both hold it" if digit in hands["monitor"] else "The Escapist holds it"
-    return "The Monitor holds it" if digit in hands["monitor"] else "Nobody holds it"
+class Turn:
+    """What's true of one turn, worked out from the whole dividend so far and the two hands."""
+
+    def __init__(self, divisor, dividend, hands, role, card):
+        self.divisor, self.dividend, self.hands, self.role, self.card = divisor, dividend, hands, role, card
+        self.fatal = [digit for digit in range(10) if (10 * dividend + digit) % divisor == 0]
+
+        # For each deadly card, the digits that would have finished him.
+        self.catches = []
+        for his in hands["escapist"] if role == "escapist" else []:
+            replies = {reply for reply in hands["monitor"] if int(f"{dividend}{his}{reply}") % divisor == 0}
+            if his in self.fatal:
+                self.catches.append((his,))
+            elif replies:
+                self.catches.append((his, *replies))
+        deadly = [catch[0] for catch in self.catches]
+        self.traps = [his for his in deadly if his not in self.fatal]
+        self.is_near_miss = bool(deadly) and card not in deadly
+        self.dodged = len(deadly) if self.is_near_miss else 0
+
+    def holder(self):
+        (digit,) = self.fatal
+        if digit in self.hands["escapist"]:
+            return "They both hold it" if digit in self.hands["monitor"] else "The Escapist holds it"
+        return "The Monitor holds it" if digit in self.hands["monitor"] else "Nobody holds it"
+
+    def caption(self):
+        partial = 10 * (self.dividend % self.divisor) + self.card
+        times, left = divmod(partial, self.divisor)
+        step = f"{partial} = {times} × {self.divisor} + {left}"
+        lines = [f"The {ROLES[self.role]} brings down the {self.card}, and {step}."]
+        if self.is_near_miss:
+            ways = [" then ".join(map(str, catch)) for catch in sorted(set(self.catches))]
+            lines.append(f"Near miss! He'd have been caught by {', or '.join(ways)}.")
+        return lines
 
 
-def check_the_spotlight(poster, moment, divisor, dividend, fatal, hands):
-    lowest = 10 * (dividend % divisor)
-    if fatal:
-        (digit,) = fatal
-        even = lowest + digit
+def retell(divisor, whole, hands):
+    """The turns that spell this dividend. Each digit has to come from the right hand."""
+    turns = []
+    for number, digit in enumerate(str(whole)[2:]):
+        role = "monitor" if number % 2 else "escapist"
+        turns.append(Turn(divisor, int(str(whole)[: number + 2]), hands, role, int(digit)))
+        hands = deepcopy(hands)
+        hands[role].remove(int(digit))
+    assert whole % divisor == 0 or hands == {"escapist": [], "monitor": []}
+    return turns
+
+
+def check_the_spotlight(poster, moment, turn):
+    divisor = turn.divisor
+    lowest = 10 * (turn.dividend % divisor)
+    if turn.fatal:
+        even = lowest + turn.fatal[0]
         reason = f"{even} = {even // divisor} × {divisor}"
-        expected = ["FATAL DIGIT", str(digit), holder(digit, hands), reason]
+        expected = ["FATAL DIGIT", str(turn.fatal[0]), turn.holder(), reason]
     else:
         expected = ["NO FATAL", "DIGIT", f"No multiple of {divisor}", f"from {lowest} to {lowest + 9}"]
     assert words(poster, "spotlight", moment) == expected
-    assert trembling_digits(poster, "spotlight", moment) == fatal
-    seen.add(holder(fatal[0], hands) if fatal else "no fatal digit")
+    assert trembling_digits(poster, "spotlight", moment) == turn.fatal
+    seen.add(turn.holder() if turn.fatal else "no fatal digit")
 
 
-def watch_the_replay(poster, hand_size):
-    """Stops the replay before each choice, and checks the sum, the spotlight and the hands."""
-    divisor, whole = mark_the_sum(poster)
-    digits = [int(digit) for digit in str(whole)]
-    hands = {role: cards(poster, role, 0) for role in ("escapist", "monitor")}
-    assert [len(hand) for hand in hands.values()] == [hand_size, hand_size]
-    scenes = [start for scene in group(poster, "spotlight") for start in appearances(scene)]
-    *choices, finale = scenes
-    assert len(choices) == len(digits) - 2
-    for turn, moment in enumerate(choices):
-        dividend = int(str(whole)[: turn + 2])
-        assert mark_the_sum(poster, moment) == (divisor, dividend)
-        assert words(poster, "chest", moment) == [str(dividend % divisor)]
+def tagged_cards(poster, role, moment, tag):
+    sights = texts(group(poster, role), moment)
+    card_at = {sight.x: int(sight.element.text) for sight in sights if sight.element.get("class") == "ink"}
+    return [card_at[sight.x] for sight in sights if sight.element.text == tag]
 
-        fatal = [digit for digit in range(10) if (10 * dividend + digit) % divisor == 0]
-        for instant in (moment, scenes[turn + 1] - 1):
-            check_the_spotlight(poster, instant, divisor, dividend, fatal, hands)
-        for role, hand in hands.items():
-            assert cards(poster, role, moment) == hand
-            assert words(poster, role, moment).count("FATAL") == sum(card in fatal for card in hand)
-            assert trembling_digits(poster, role, moment) == [card for card in hand if card in fatal]
 
-        traps = [
-            card
-            for card in hands["escapist"]
-            if turn % 2 == 0 and card not in fatal
-            if any((100 * dividend + 10 * card + reply) % divisor == 0 for reply in hands["monitor"])
-        ]
-        assert words(poster, "escapist", moment).count("TRAP") == len(traps)
+def check_the_hands(poster, moment, turn):
+    for role, hand in turn.hands.items():
+        fatal = [card for card in hand if card in turn.fatal]
+        assert cards(poster, role, moment) == hand
+        assert trembling_digits(poster, role, moment) == fatal
+        assert tagged_cards(poster, role, moment, "FATAL") == fatal
+        assert tagged_cards(poster, role, moment, "TRAP") == (turn.traps if role == "escapist" else [])
 
-        # Once he has landed, the caption calls it a near miss only if he dodged a deadly card.
-        deadly = traps + [card for card in hands["escapist"] if card in fatal]
-        is_near_miss = turn % 2 == 0 and bool(deadly) and digits[turn + 2] not in deadly
-        caption = " ".join(words(poster, "captions", scenes[turn + 1]))
-        assert ("Near miss!" in caption) == is_near_miss
-        assert f"brings down the {digits[turn + 2]}, and" in caption
-        hands["monitor" if turn % 2 else "escapist"].remove(digits[turn + 2])
 
-    assert mark_the_sum(poster, finale) == (divisor, whole)
-    assert words(poster, "chest", finale) == [str(whole % divisor)]
-    if whole % divisor == 0:
-        assert "CAUGHT!" in words(poster, "spotlight", finale)
-    else:
-        assert "ESCAPED!" in words(poster, "spotlight", finale)
-        assert hands == {"escapist": [], "monitor": []}
+def scenes(poster):
+    """When each turn starts, and last when the finale does."""
+    return [start for scene in group(poster, "spotlight") for start in appearances(scene)]
+
+
+def watch_the_replay(poster, turns):
+    """Stops the replay before each choice, and again once he has landed."""
+    starts = scenes(poster)
+    assert len(starts) == len(turns) + 1
+    for turn, start, end in zip(turns, starts, starts[1:]):
+        assert mark_the_sum(poster, start) == (turn.divisor, turn.dividend)
+        assert words(poster, "chest", start) == [str(turn.dividend % turn.divisor)]
+        check_the_hands(poster, start, turn)
+        check_the_spotlight(poster, start, turn)
+        check_the_spotlight(poster, end - 1, turn)
+        assert words(poster, "captions", end) == turn.caption()
+
+
+def last_words(divisor, whole, acts):
+    quotient, left = divmod(whole, divisor)
+    answer = f"{whole} ÷ {divisor} = {quotient}"
+    if left == 0:
+        return [f"Caught! The sum comes out even, and {acts['monitor']} wins.", f"{answer} exactly"]
+    return [f"Escaped! He's out of the fire door, and {acts['escapist']} wins.", f"{answer} remainder {left}"]
+
+
+def watch_the_finale(poster, divisor, whole, acts):
+    start = scenes(poster)[-1]
+    left = whole % divisor
+    for moment in (start, start + SETTLED, None):
+        assert mark_the_sum(poster, moment) == (divisor, whole)
+        assert words(poster, "chest", moment) == [str(left)]
+        assert words(poster, "spotlight", moment) == ["ESCAPED!" if left else "CAUGHT!", "remainder", str(left)]
+    for moment in (start + SETTLED, None):
+        assert words(poster, "captions", moment) == last_words(divisor, whole, acts)
+    assert poster.findtext(SVG + "desc") == " ".join(last_words(divisor, whole, acts)) + "."
+
+
+def read_the_cast(printed):
+    """Each side's act and the hand that it was dealt."""
+    acts, hands = {}, {}
+    for role, title in ROLES.items():
+        acts[role], hand = re.search(rf"^{title} +(\D+?) +(\d.*)$", printed, re.MULTILINE).groups()
+        hands[role] = list(map(int, hand.split()))
+    assert acts["escapist"] != acts["monitor"]
+    return acts, hands
+
+
+def check_the_billing(poster, acts):
+    headline = f"★ Tonight! {acts['escapist']} flees {acts['monitor']} ★"
+    for moment in (0, None):
+        assert headline in [text.text for text in visible_texts(poster, moment)]
+        for role, title in ROLES.items():
+            assert words(poster, role, moment)[:2] == [title.upper(), acts[role]]
+
+
+def check_the_printed_commentary(printed, turns, ending):
+    misses, dodged = sum(turn.is_near_miss for turn in turns), sum(turn.dodged for turn in turns)
+    assert re.search(rf"MATCH: {misses} near miss(es)?, {dodged} deadly cards? dodged\n", printed)
+    lines = [""]
+    for number, turn in enumerate(turns, 1):
+        threat = f"The {turn.fatal[0]} is fatal. {turn.holder()}." if turn.fatal else "No digit is fatal."
+        lines.append(f"{number:2}. {threat} " + "\n    ".join(turn.caption()))
+    assert printed.endswith("\n".join([*lines, "", *ending, ""]))
 
 
 def compare_the_standings(poster, printed, deal_count):
@@ -160,13 +243,25 @@ def compare_the_standings(poster, printed, deal_count):
     assert words(poster, "standings", None) == expected
 
 
-for hand in range(3, 9):
-    for seed in range(12):
-        deal_count = 1 + seed % 3
-        poster, printed = make_poster("--seed", seed, "--hand", hand, "--deals", deal_count)
-        compare_the_standings(poster, printed, deal_count)
-        divisor, dividend = mark_the_sum(poster)
-        assert f"{dividend} ÷ {divisor} = {dividend // divisor} " in printed
-        watch_the_replay(poster, hand)
-        seen.add("an escape" if dividend % divisor else "a catch")
+def mark_a_show(seed, hand_size, deal_count):
+    poster, printed = make_poster("--seed", seed, "--hand", hand_size, "--deals", deal_count)
+    compare_the_standings(poster, printed, deal_count)
+    acts, hands = read_the_cast(printed)
+    assert [len(hand) for hand in hands.values()] == [hand_size, hand_size]
+    divisor, whole = mark_the_sum(poster)
+    turns = retell(divisor, whole, hands)
+    check_the_billing(poster, acts)
+    watch_the_replay(poster, turns)
+    watch_the_finale(poster, divisor, whole, acts)
+    check_the_printed_commentary(printed, turns, last_words(divisor, whole, acts))
+    seen.add("an escape" if whole % divisor else "a catch")
+
+
+shows = [(seed, hand_size, 1 + seed % 3) for hand_size in range(3, 9) for seed in range(12)]
+for show in shows:
+    try:
+        mark_a_show(*show)
+    except Exception:
+        print("with --seed {} --hand {} --deals {}".format(*show))
+        raise
 assert seen == CASES, f"no poster had {CASES - seen}"
