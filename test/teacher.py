@@ -7,17 +7,24 @@ from collections import defaultdict
 from copy import deepcopy
 from xml.etree import ElementTree
 
-from viewer import SVG, appearances, texts
+from viewer import SVG, appearances, duration, look, texts
 
 ROLES = {"escapist": "Escapist", "monitor": "Hall Monitor"}
 
 # By this many milliseconds into the finale, everyone has stopped moving.
 SETTLED = 2000
 
+# A star grows from nothing as he lands, and is whole this many milliseconds later.
+STAR_GROWN = 500
+
 # The posters have to include each of these, or some of the checks would never run.
 CASES = {
-    "a catch",
+    "a catch by the monitor's card",
+    "a catch by the escapist's card",
     "an escape",
+    "a near miss",
+    "no near miss",
+    "0 taken away",
     "no fatal digit",
     "Nobody holds it",
     "The Escapist holds it",
@@ -108,6 +115,11 @@ class Turn:
         self.is_near_miss = bool(deadly) and card not in deadly
         self.dodged = len(deadly) if self.is_near_miss else 0
 
+    def hands_after(self):
+        hands = deepcopy(self.hands)
+        hands[self.role].remove(self.card)
+        return hands
+
     def holder(self):
         (digit,) = self.fatal
         if digit in self.hands["escapist"]:
@@ -131,8 +143,7 @@ def retell(divisor, whole, hands):
     for number, digit in enumerate(str(whole)[2:]):
         role = "monitor" if number % 2 else "escapist"
         turns.append(Turn(divisor, int(str(whole)[: number + 2]), hands, role, int(digit)))
-        hands = deepcopy(hands)
-        hands[role].remove(int(digit))
+        hands = turns[-1].hands_after()
     assert whole % divisor == 0 or hands == {"escapist": [], "monitor": []}
     return turns
 
@@ -166,6 +177,44 @@ def check_the_hands(poster, moment, turn):
         assert tagged_cards(poster, role, moment, "TRAP") == (turn.traps if role == "escapist" else [])
 
 
+def check_the_ropes_and_stars(poster, moment, turns):
+    """Each turn so far has a rope, and each near miss a star on that rope and one in the tally."""
+    sights = list(look(poster, moment))
+    ropes = [sight for sight in sights if sight.element.get("class") == "rope"]
+    assert len(ropes) == len(turns) + 1
+    assert all(upper.x <= lower.x and upper.y < lower.y for upper, lower in zip(ropes, ropes[1:]))
+
+    def rope_under(sight):
+        for step, rope in enumerate(ropes):
+            length = int(rope.element.get("d").split("H")[1])
+            if sight.y == rope.y and rope.x <= sight.x <= rope.x + length:
+                return step
+        return None
+
+    misses = [step for step, turn in enumerate(turns, 1) if turn.is_near_miss]
+    stars = [s for s in sights if (s.element.get("href"), s.element.get("class")) == ("#star", "gold")]
+    assert [step for step in map(rope_under, stars) if step is not None] == misses
+    tally = [star for star in stars if rope_under(star) is None]
+    (label,) = [sight.element for sight in sights if sight.element.text == "NEAR MISSES"]
+    assert len({star.x for star in tally}) == len(tally) == len(misses)
+    assert all(0 < star.y - int(label.get("y")) < 50 for star in tally)
+
+    # In the last frame he may have left by the fire door.
+    if moment is not None:
+        chest = set(group(poster, "chest").iter(SVG + "text"))
+        (acrobat,) = [sight for sight in sights if sight.element in chest]
+        assert rope_under(acrobat) == len(turns)
+        assert sum(sight.element.text == "PHEW!" for sight in sights) == misses.count(len(turns))
+
+
+def check_the_reel(poster):
+    """All parts of the replay repeat together, or its second showing would be a wrong sum."""
+    animations = poster.findall(".//*[@keyTimes]")
+    (length,) = {duration(animation) for animation in animations}
+    assert length > scenes(poster)[-1] + SETTLED
+    assert {animation.get("repeatCount") for animation in animations} == {"indefinite"}
+
+
 def scenes(poster):
     """When each turn starts, and last when the finale does."""
     return [start for scene in group(poster, "spotlight") for start in appearances(scene)]
@@ -182,6 +231,9 @@ def watch_the_replay(poster, turns):
         check_the_spotlight(poster, start, turn)
         check_the_spotlight(poster, end - 1, turn)
         assert words(poster, "captions", end) == turn.caption()
+    for done, start in enumerate(starts):
+        check_the_ropes_and_stars(poster, start + STAR_GROWN, turns[:done])
+    check_the_ropes_and_stars(poster, None, turns)
 
 
 def last_words(divisor, whole, acts):
@@ -192,15 +244,20 @@ def last_words(divisor, whole, acts):
     return [f"Escaped! He's out of the fire door, and {acts['escapist']} wins.", f"{answer} remainder {left}"]
 
 
-def watch_the_finale(poster, divisor, whole, acts):
+def watch_the_finale(poster, turns, divisor, whole, acts):
     start = scenes(poster)[-1]
     left = whole % divisor
+    cry = "ESCAPED!" if left else "CAUGHT!"
     for moment in (start, start + SETTLED, None):
         assert mark_the_sum(poster, moment) == (divisor, whole)
         assert words(poster, "chest", moment) == [str(left)]
-        assert words(poster, "spotlight", moment) == ["ESCAPED!" if left else "CAUGHT!", "remainder", str(left)]
+        assert words(poster, "spotlight", moment) == [cry, "remainder", str(left)]
     for moment in (start + SETTLED, None):
         assert words(poster, "captions", moment) == last_words(divisor, whole, acts)
+        everything = [text.text for text in visible_texts(poster, moment)]
+        assert f"deadly cards dodged: {sum(turn.dodged for turn in turns)}" in everything
+        assert ("DOOR" in everything) == (left == 0), "the fire door opens only for an escape"
+        assert {role: cards(poster, role, moment) for role in ROLES} == turns[-1].hands_after()
     assert poster.findtext(SVG + "desc") == " ".join(last_words(divisor, whole, acts)) + "."
 
 
@@ -238,7 +295,7 @@ def compare_the_standings(poster, printed, deal_count):
     assert len(rows) == 6 and sum(int(row[2]) for row in rows) == 30 * deal_count
     expected = []
     for place, act, wins, escapes, catches, billing in rows:
-        total = "1 win" if wins == "1" else f"{wins} wins"
+        total = "1 win" if wins == "1" else f"{int(wins):,} wins"
         expected += [place, act, billing, total, f"{escapes} fleeing, {catches} hunting"]
     assert words(poster, "standings", None) == expected
 
@@ -251,13 +308,19 @@ def mark_a_show(seed, hand_size, deal_count):
     divisor, whole = mark_the_sum(poster)
     turns = retell(divisor, whole, hands)
     check_the_billing(poster, acts)
+    check_the_reel(poster)
     watch_the_replay(poster, turns)
-    watch_the_finale(poster, divisor, whole, acts)
+    watch_the_finale(poster, turns, divisor, whole, acts)
     check_the_printed_commentary(printed, turns, last_words(divisor, whole, acts))
-    seen.add("an escape" if whole % divisor else "a catch")
+    seen.add("an escape" if whole % divisor else f"a catch by the {turns[-1].role}'s card")
+    seen.add("a near miss" if any(turn.is_near_miss for turn in turns) else "no near miss")
+    if "0" in str(whole // divisor):
+        seen.add("0 taken away")
 
 
 shows = [(seed, hand_size, 1 + seed % 3) for hand_size in range(3, 9) for seed in range(12)]
+shows += [(17, 3, 1), (30, 3, 1)]  # An escape and a quick catch, with no near miss.
+shows += [(1, 6, 40), (6, 6, 40), (1, 8, 2000)]  # Longer tournaments feature busier matches.
 for show in shows:
     try:
         mark_a_show(*show)

@@ -4,6 +4,7 @@ A moment is in milliseconds. None stands for a viewer that can't animate.
 """
 import re
 from collections import namedtuple
+from functools import lru_cache
 
 SVG = "{http://www.w3.org/2000/svg}"
 
@@ -11,11 +12,17 @@ SVG = "{http://www.w3.org/2000/svg}"
 Sight = namedtuple("Sight", "element x y is_trembling")
 
 
+@lru_cache(10_000)
+def child(element, path):
+    return element.find(SVG + path)
+
+
 def duration(animation):
     number, unit = re.fullmatch(r"([\d.]+)(ms|s)", animation.get("dur")).groups()
     return float(number) * (1000 if unit == "s" else 1)
 
 
+@lru_cache(10_000)
 def keys(animation):
     """An animation's (moment, numbers), for one that follows the replay."""
     moments = [float(part) * duration(animation) for part in animation.get("keyTimes").split(";")]
@@ -26,12 +33,12 @@ def keys(animation):
 
 def appearances(element):
     """The moments at which an element is switched on."""
-    switch = element.find(SVG + "animate[@attributeName='opacity']")
+    switch = child(element, "animate[@attributeName='opacity']")
     return [start for start, (opacity,) in keys(switch) if opacity]
 
 
 def is_hidden(element, moment):
-    switch = element.find(SVG + "animate[@attributeName='opacity']")
+    switch = child(element, "animate[@attributeName='opacity']")
     if switch is None or moment is None:
         return element.get("opacity") == "0"
     assert switch.get("calcMode") == "discrete"
@@ -40,7 +47,7 @@ def is_hidden(element, moment):
 
 def transform(element, moment):
     """The kind and the numbers of an element's first transform."""
-    animation = element.find(SVG + "animateTransform[@attributeName='transform'][@keyTimes]")
+    animation = child(element, "animateTransform[@attributeName='transform'][@keyTimes]")
     if animation is None or moment is None:
         found = re.match(r"(\w+)\((.*?)\)", element.get("transform", "translate(0 0)"))
         return found[1], list(map(float, found[2].split()))
@@ -54,7 +61,7 @@ def transform(element, moment):
 
 def trembles(element):
     """Whether it rocks visibly both ways, at least twice a second, for ever."""
-    shiver = element.find(SVG + "animateTransform[@attributeName='transform'][@type='rotate']")
+    shiver = child(element, "animateTransform[@attributeName='transform'][@type='rotate']")
     if shiver is None or shiver.get("repeatCount") != "indefinite" or duration(shiver) > 500:
         return False
     angles = list(map(float, shiver.get("values").split(";")))
@@ -74,8 +81,8 @@ def look(element, moment, x=0, y=0, is_trembling=False):
         yield Sight(element, round(x), round(y), is_trembling)
         return
     is_trembling = is_trembling or trembles(element)
-    for child in element:
-        yield from look(child, moment, x, y, is_trembling)
+    for part in element:
+        yield from look(part, moment, x, y, is_trembling)
 
 
 def texts(element, moment):
