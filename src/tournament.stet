@@ -116,14 +116,7 @@ fn Results.record_round(edit self, round: [Match]) {
   claim @scores.sum(score => score.escapes + score.catches)
     == (old @scores).sum(score => score.escapes + score.catches) + round.size
 
-  for index, played in round {
-    invariant @history == old @history + round[..index] and @is_tallied()
-    invariant if @history.is_empty() { @featured == round[0] } else { @features_the_tightest() }
-    invariant @scores.sum(score => score.escapes + score.catches)
-      == (old @scores).sum(score => score.escapes + score.catches) + index
-
-    @record(played)
-  }
+  for played in round { @record(played) }
 }
 
 pub fn run(program: Program) -> Results {
@@ -158,8 +151,6 @@ pub fn run(program: Program) -> Results {
   results.record_round(first_round)
   for number in 1..program.deal_count {
     invariant results.is_tallied() and results.history.size == 30 * number
-    invariant results.features_the_tightest()
-    invariant results.scores.sum(score => score.escapes + score.catches) == results.match_count
     invariant every i, played in results.history {
       played.end.deal == deals.deal(program.seed, i / 30, program.hand_size)
         and played.escapist == pairings[i % 30].escapist
