@@ -17,6 +17,7 @@
 - A deal has a divisor from 11 to 19, a two-digit opening that's larger and isn't a multiple of it, and two hands from a deck with three of each digit.
 - With the same seed and hand size, a longer tournament begins with the same deals.
 - An act that likes several cards equally plays the lowest.
+- Madame counts every reply as equally likely. So as the Escapist she may play a trap, if each safe card has at least as many replies that would force him to catch himself.
 - The Escapist can be forced to bring down the fatal digit himself, and that's a win for the Monitor.
 - Acts are ranked by wins, and those that are level share a place.
 - Among matches with equally many near misses, the featured one dodged the most deadly cards, then lasted longest, then came first. If a tiny tournament has no near miss, it still features a match, and says that it had none.

@@ -16,8 +16,8 @@ As the Monitor, every act plays the fatal digit if it can. As the Escapist, none
 | Act | Plays |
 |-|-|
 | The Hoarder | the digit that he has most copies of |
-| The Coward | the digit that leaves the next step furthest short of a multiple, on either side |
-| Madame Two-Moves-Ahead | the digit that does best against each reply and her own move after it |
+| The Coward | the digit that leaves the next step furthest short of a multiple, whichever role he has |
+| Madame Two-Moves-Ahead | the digit that leaves the fewest replies that end in a catch, at once or on her own next move, or as the Monitor the most |
 | The Daredevil | a digit that leaves the fatal one in the Escapist's hand, but as the Escapist avoids handing it to the Monitor |
 | The Strongman | his highest digit |
 | The Parrot | the digit nearest to the last one |
@@ -25,17 +25,34 @@ As the Monitor, every act plays the fatal digit if it can. As the Escapist, none
 A *near miss* is a turn on which the Escapist held a deadly card and chose a safe one. A deadly card is the fatal digit, or a *trap* that leaves a fatal digit in the Monitor's hand. The featured match has the most near misses.
 
 ## What's proved
-For every deal, of the calls that return:
-- Each line of the working is right, and the quotient and remainder multiply back to the dividend.
+These hold for every seed, hand size and number of deals, of the calls that return. The proofs stop at the tournament's results, before anything is printed or drawn.
+
+**The sum**
+- Each line of the working is right, and the quotient and remainder multiply back to the dividend. No chase can overflow it.
+- The fatal digit is the one digit that would make the sum come out even, if there is one.
+
+**A match**
+- A deal has a divisor from 11 to 19, a larger opening, and two hands of the size that was asked for.
 - The players take turns, and each brings down only the cards that they were dealt, once each.
 - He's caught exactly when the dividend is a multiple of the divisor, and play stops there. He escapes exactly when it isn't and both hands are empty.
-- The fatal digit is the one digit that would make the sum come out even, if there is one.
-- No Monitor passes up a catch, and no Escapist plays the fatal digit while he holds another.
-- A turn counts as a near miss exactly when it fits the definition above.
-- A round has each pair of acts play one deal, once from each side.
-- Recording a match adds one win, and leaves a featured match with at least as many near misses as either it or the one featured before.
+- Its turns lead from the deal to the end with none missing, and their cards are the digits that the working brings down. Each was chosen by the act on that side.
+- No Monitor passes up a catch, and no Escapist plays the fatal digit while he holds another. Otherwise each act plays as the table above says, and takes the lowest of cards that it likes equally. src/tastes.stet has that table as arithmetic.
+- A turn counts as a near miss exactly when it fits the definition above, and the cards dodged are the deadly ones that he held on those turns.
+- He survives every near miss and the reply to it. Whenever he does play a deadly card, he's caught at once or by the reply.
+
+**A tournament**
+- Each pair of acts plays each deal once from each side, and no other match is counted.
+- An act's escapes and catches are just the matches that it won on each side, and the wins add up to the number of matches.
+- The standings list each act once, in order of wins. Its place is one more than the number of acts with more wins.
+- The featured match is one of those played, and none had more near misses. Ties go to the most cards dodged, then the most turns, then the earliest.
+
+## What's checked as it runs
+Any of these would stop the command with a panic: an opening that's a multiple of its divisor, a card that isn't in the mover's hand, a move after the end, or an animation whose times are out of order.
 
 ## What's only tested
-- Dealing, each act's own taste in cards, and that a match gives each turn to the right act.
-- That a whole tournament records every round, credits the right acts and features its tightest match. It's compared with a plain list of all the matches.
-- All that's printed or drawn. test/teacher.py stops 72 posters before each choice, and checks the working, the spotlight, the hands and the near misses by its own arithmetic. How the poster looks and moves was checked by eye, in Chromium only.
+- That dealing finishes, and takes its cards from one deck with three of each digit. Nothing checks that the shuffle is even.
+- The options, the exit codes, and that the same options give the same show.
+- All that's printed. The working's lines and columns are checked for every step that the divisors 11 to 19 allow, and on generated matches.
+- All that's drawn. test/teacher.py stops 77 posters at each turn and at the finale. By its own arithmetic it checks the working, the spotlight and its notes, what trembles, the hands, the captions, the stars, the cards dodged, the acrobat's rope and the fire door. It checks the printed commentary too, and that the poster has the printed standings and cast.
+
+The teacher reads the SVG with a small viewer of its own, and not with a browser. How the poster looks was checked by eye, in Chromium only. No test looks at overlaps, the arrow that shows whose turn it is, the cards in flight or the Monitor's movements.
