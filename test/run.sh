@@ -7,6 +7,9 @@ set -e
 cmp first.txt second.txt
 grep -q '^1,200 matches' first.txt
 
+# A poster that's piped elsewhere is just the poster.
+"$PROGRAM" -o /dev/stdout | cmp - poster.svg
+
 # A long tournament with the largest hands.
 "$PROGRAM" --deals 2000 --hand 8 > long.txt
 grep -q '^60,000 matches' long.txt
