@@ -24,3 +24,4 @@
 - A step that the divisor doesn't go into is written out in full, with 0 taken away.
 - A viewer that can't animate shows the finished sum.
 - The poster replaces any file of that name. If it can't be saved, nothing is printed but the error, and the exit code is 1. A bad option exits with 2.
+- If the poster goes where standard output does, as with `-o /dev/stdout` in a pipe or `> poster.svg`, the standings and the match are printed to standard error.

@@ -51,7 +51,7 @@ Any of these would stop the command with a panic: an opening that's a multiple o
 
 ## What's only tested
 - That dealing finishes, and takes its cards from one deck with three of each digit. Nothing checks that the shuffle is even.
-- The options, the exit codes, and that the same options give the same show.
+- The options, the exit codes, where the poster and the printed text go, and that the same options give the same show.
 - All that's printed. The working's lines and columns are checked for every step that the divisors 11 to 19 allow, and on generated matches.
 - All that's drawn. test/teacher.py stops 77 posters at each turn and at the finale. By its own arithmetic it checks the working, the spotlight and its notes, what trembles, the hands, the captions, the stars, the cards dodged, the acrobat's rope and the fire door. It checks the printed commentary too, and that the poster has the printed standings and cast.
 
