@@ -17,6 +17,12 @@ SETTLED = 2000
 # A star grows from nothing as he lands, and is whole this many milliseconds later.
 STAR_GROWN = 500
 
+# Boxes (left, top, right, bottom) around a performer's feet, from src/poster/art.
+REACH = {"chest": (-48, -98, 48, 0), "pursuer": (-31, -110, 26, 0)}
+
+# The box around a figure's baseline, in ems of the widest font in the style.
+FIGURE = (-0.35, -0.75, 0.35, 0)
+
 # The posters have to include each of these, or some of the checks would never run.
 CASES = {
     "a catch by the monitor's card",
@@ -42,6 +48,12 @@ def make_poster(*options):
 
 def group(poster, name):
     return poster.find(f".//*[@id='{name}']")
+
+
+def find(poster, name, sights):
+    """The first Sight of the group with this id, which says where it has been moved to."""
+    parts = set(group(poster, name).iter())
+    return next(sight for sight in sights if sight.element in parts)
 
 
 def visible_texts(element, moment):
@@ -201,10 +213,21 @@ def check_the_ropes_and_stars(poster, moment, turns):
 
     # In the last frame he may have left by the fire door.
     if moment is not None:
-        chest = set(group(poster, "chest").iter(SVG + "text"))
-        (acrobat,) = [sight for sight in sights if sight.element in chest]
-        assert rope_under(acrobat) == len(turns)
+        assert rope_under(find(poster, "chest", sights)) == len(turns)
         assert sum(sight.element.text == "PHEW!" for sight in sights) == misses.count(len(turns))
+
+
+def check_that_no_figure_is_covered(poster, moment):
+    """Neither performer stands in front of the working."""
+    sights = list(look(poster, moment))
+    for name, (left, top, right, bottom) in REACH.items():
+        feet = find(poster, name, sights)
+        for figure in texts(group(poster, "working"), moment):
+            x, y, size = (int(figure.element.get(key)) for key in ("x", "y", "font-size"))
+            x, y = figure.x + x - feet.x, figure.y + y - feet.y
+            is_beside = x + FIGURE[2] * size <= left or x + FIGURE[0] * size >= right
+            is_over_or_under = y + FIGURE[3] * size <= top or y + FIGURE[1] * size >= bottom
+            assert is_beside or is_over_or_under, f"{name} covers a {figure.element.text} at {moment} ms"
 
 
 def check_the_reel(poster):
@@ -234,6 +257,11 @@ def watch_the_replay(poster, turns):
     for done, start in enumerate(starts):
         check_the_ropes_and_stars(poster, start + STAR_GROWN, turns[:done])
     check_the_ropes_and_stars(poster, None, turns)
+
+    # A caption appears as each digit comes down, while both performers are still where they were.
+    captioned = [start for caption in group(poster, "captions") for start in appearances(caption)]
+    for moment in [*captioned, *starts, None]:
+        check_that_no_figure_is_covered(poster, moment)
 
 
 def last_words(divisor, whole, acts):

@@ -105,7 +105,7 @@ fn monitor(played: Match, stairs: Staircase, cues: Cues) -> Html {
   }
 
   net = shifted(Point { x: 20, y: -52 }, cues.reel.animate(:rotate, swings, net_art))
-  cues.reel.animate(:translate, path, "{monitor_art}{net}")
+  cues.reel.animate(:translate, path, "<g id='pursuer'>{monitor_art}</g>{net}")
 }
 
 fn angle(time: Int, degrees: Int) -> Key { Key { time, values: [degrees] } }
