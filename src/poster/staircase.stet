@@ -14,8 +14,9 @@ const last_column_x = 742
 const widest_sum = 550
 const widest_column = 54
 
-// How far to the right of a step's last digit the acrobat stands.
-const perch_offset = 155
+// How far to the right of a step's last digit a performer stands. The dividend can be three columns
+// past the Monitor's step, and his elbow has to clear it.
+const perch_offset = 174
 
 // Where things go. Column 0 is the dividend's first digit, so step n ends in column n + 1.
 pub type Staircase { pub readonly rope_count: Int, column_width: Int, step_height: Int }
