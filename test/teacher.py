@@ -299,6 +299,12 @@ def read_the_cast(printed):
     return acts, hands
 
 
+def check_the_title(poster):
+    """Its words may be repeated, as their own shadows."""
+    lettering = "".join(text.text for text in visible_texts(poster, None))
+    assert re.match("THE GREAT(REMAINDER)+ESCAPE", lettering), lettering[:30]
+
+
 def check_the_billing(poster, acts):
     headline = f"★ Tonight! {acts['escapist']} flees {acts['monitor']} ★"
     for moment in (0, None):
@@ -335,6 +341,7 @@ def mark_a_show(seed, hand_size, deal_count):
     assert [len(hand) for hand in hands.values()] == [hand_size, hand_size]
     divisor, whole = mark_the_sum(poster)
     turns = retell(divisor, whole, hands)
+    check_the_title(poster)
     check_the_billing(poster, acts)
     check_the_reel(poster)
     watch_the_replay(poster, turns)
