@@ -23,6 +23,10 @@ REACH = {"chest": (-48, -98, 48, 0), "pursuer": (-31, -110, 26, 0)}
 # The box around a figure's baseline, in ems of the widest font in the style.
 FIGURE = (-0.35, -0.75, 0.35, 0)
 
+# A still viewer, such as librsvg, draws these elements and ignores the animations.
+PLAIN_ELEMENTS = set("svg title desc style defs clipPath pattern g use rect circle ellipse path text".split())
+ANIMATIONS = {"animate", "animateTransform"}
+
 # The posters have to include each of these, or some of the checks would never run.
 CASES = {
     "a catch by the monitor's card",
@@ -299,6 +303,11 @@ def read_the_cast(printed):
     return acts, hands
 
 
+def check_that_a_still_viewer_can_draw_it(poster):
+    unknown = {element.tag.removeprefix(SVG) for element in poster.iter()} - PLAIN_ELEMENTS - ANIMATIONS
+    assert not unknown, f"a still viewer may leave out {unknown}"
+
+
 def check_the_title(poster):
     """Its words may be repeated, as their own shadows."""
     lettering = "".join(text.text for text in visible_texts(poster, None))
@@ -341,6 +350,7 @@ def mark_a_show(seed, hand_size, deal_count):
     assert [len(hand) for hand in hands.values()] == [hand_size, hand_size]
     divisor, whole = mark_the_sum(poster)
     turns = retell(divisor, whole, hands)
+    check_that_a_still_viewer_can_draw_it(poster)
     check_the_title(poster)
     check_the_billing(poster, acts)
     check_the_reel(poster)
