@@ -1,6 +1,5 @@
 <defs>
   <clipPath id="masthead"><rect x="42" y="42" width="1116" height="250"/></clipPath>
-  <path id="arch" d="M110 205 Q600 95 1090 205"/>
   <path id="star" d="M0 -20 5.9 -8.1 19 -6.2 9.5 3.1 11.8 16.2 0 10 -11.8 16.2 -9.5 3.1 -19 -6.2 -5.9 -8.1Z"/>
 </defs>
 <rect width="1200" height="1760" class="red"/>
@@ -17,8 +16,21 @@
 </g>
 <text x="600" y="80" font-size="32" text-anchor="middle" letter-spacing="9" class="ink">THE GREAT</text>
 <g font-size="88" stroke="#2a1a17" stroke-linejoin="round" paint-order="stroke" text-anchor="middle">
-  <text transform="translate(5 12)" stroke-width="8" class="ink"><textPath href="#arch" startOffset="50%" textLength="900">REMAINDER</textPath></text>
-  <text transform="translate(0 6)" stroke-width="7" class="red"><textPath href="#arch" startOffset="50%" textLength="900">REMAINDER</textPath></text>
+  <!-- Each letter of the arch is placed by itself, since some viewers leave out a textPath. -->
+  <g transform="translate(5 12)" stroke-width="8" class="ink">
+    <g id="arch">
+      <text transform="translate(189 189) rotate(-11)">R</text>
+      <text transform="translate(290 172) rotate(-8)">E</text>
+      <text transform="translate(403 159) rotate(-5)">M</text>
+      <text transform="translate(518 152) rotate(-2)">A</text>
+      <text transform="translate(604 150) rotate(0)">I</text>
+      <text transform="translate(697 152) rotate(3)">N</text>
+      <text transform="translate(807 160) rotate(5)">D</text>
+      <text transform="translate(910 172) rotate(8)">E</text>
+      <text transform="translate(1011 189) rotate(11)">R</text>
+    </g>
+  </g>
+  <use href="#arch" transform="translate(0 6)" stroke-width="7" class="red"/>
   <text x="605" y="258" textLength="480" stroke-width="8" class="ink">ESCAPE</text>
   <text x="600" y="252" textLength="480" stroke-width="7" fill="#2d9a9a">ESCAPE</text>
 </g>
