@@ -339,7 +339,7 @@ def compare_the_standings(poster, printed, deal_count):
     expected = []
     for place, act, wins, escapes, catches, billing in rows:
         total = "1 win" if wins == "1" else f"{int(wins):,} wins"
-        expected += [place, act, billing, total, f"{escapes} fleeing, {catches} hunting"]
+        expected += [place, act, billing, total, f"{int(escapes):,} fleeing, {int(catches):,} hunting"]
     assert words(poster, "standings", None) == expected
 
 
