@@ -68,7 +68,7 @@ fn entry(standing: Standing, at: Point) -> Html {
     Lettering { ..aside, anchor: :end }.fit(
       Point { x: 516, y: 22 },
       220,
-      "{score.escapes} fleeing, {score.catches} hunting",
+      "{score.escapes.with_commas()} fleeing, {score.catches.with_commas()} hunting",
     ),
   ]
   """
