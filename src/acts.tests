@@ -98,3 +98,9 @@ test "an Escapist with nothing else has to play the fatal digit" {
   deal = Deal { ..sample, escapist: [8, 8], monitor: [0, 1] }
   expect each(Act.all).choose(staged(deal, [])) == 8
 }
+
+// The claims speak of an act by its case, and a reader knows it only by its title.
+test "each act is billed under its own name" {
+  act = each(Act.all)
+  expect act.title.lower_ascii().contains(act.name)
+}

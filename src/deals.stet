@@ -46,3 +46,17 @@ test "a deal is two sorted hands from one deck" (seed: Int, number: Int, hand_si
 }
 
 expect deal(1, 1, 6) != deal(1, 2, 6) and deal(1, 1, 6) != deal(2, 1, 6)
+
+// Each bound is about five standard deviations from what a fair deal would give.
+test "over many deals, no divisor or digit is favored, and hardly a deal comes twice" {
+  all = List.filled_by(9000, index => deal(index % 3, index / 3, 5))
+  expect Set.of(all.map(dealt => "{dealt}")).size >= 8995
+  for divisor in 11..=19 {
+    expect 850 <= all.count(dealt => dealt.divisor == divisor) <= 1150
+  }
+
+  for digit in 0..=9 {
+    expect 4200 <= all.sum(dealt => dealt.escapist.count(card => card == digit)) <= 4800
+    expect 4200 <= all.sum(dealt => dealt.monitor.count(card => card == digit)) <= 4800
+  }
+}
