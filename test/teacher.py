@@ -188,9 +188,25 @@ def check_the_hands(poster, moment, turn):
     for role, hand in turn.hands.items():
         fatal = [card for card in hand if card in turn.fatal]
         assert cards(poster, role, moment) == hand
+        arrows = [s for s in look(group(poster, role), moment) if s.element.tag == SVG + "path"]
+        assert len(arrows) == (role == turn.role), "the arrow points at the wrong player"
         assert trembling_digits(poster, role, moment) == fatal
         assert tagged_cards(poster, role, moment, "FATAL") == fatal
         assert tagged_cards(poster, role, moment, "TRAP") == (turn.traps if role == "escapist" else [])
+
+
+def watch_the_cards_fly(poster, turns):
+    """Each card flies from its hand to the end of the dividend, where its digit then appears."""
+    working = group(poster, "working")
+    falls = working.findall(f"*/*/{SVG}animateTransform[@type='translate']/../..")
+    assert len(falls) == len(turns)
+    for turn, fall in zip(turns, falls):
+        (moment,) = appearances(fall)
+        figure = visible_texts(fall, moment)[0]
+        hand = texts(group(poster, turn.role), moment - 1)
+        card = min(hand, key=lambda sight: sight.y + int(sight.element.get("y")))
+        assert card.element.text == figure.text == str(turn.card)
+        assert abs(card.x - int(figure.get("x"))) <= 2 and 0 < int(figure.get("y")) - card.y <= 20
 
 
 def check_the_ropes_and_stars(poster, moment, turns):
@@ -218,6 +234,9 @@ def check_the_ropes_and_stars(poster, moment, turns):
     # In the last frame he may have left by the fire door.
     if moment is not None:
         assert rope_under(find(poster, "chest", sights)) == len(turns)
+        if moment < scenes(poster)[-1]:
+            behind = rope_under(find(poster, "pursuer", sights))
+            assert behind in (len(turns) - 1, len(turns) - 2) or (behind is None and len(turns) < 2)
         assert sum(sight.element.text == "PHEW!" for sight in sights) == misses.count(len(turns))
 
 
@@ -289,6 +308,9 @@ def watch_the_finale(poster, turns, divisor, whole, acts):
         everything = [text.text for text in visible_texts(poster, moment)]
         assert f"deadly cards dodged: {sum(turn.dodged for turn in turns)}" in everything
         assert ("DOOR" in everything) == (left == 0), "the fire door opens only for an escape"
+        acrobat, monitor = (find(poster, name, look(poster, moment)) for name in ("chest", "pursuer"))
+        is_netted = acrobat.y == monitor.y and 90 < acrobat.x - monitor.x < 120
+        assert is_netted == (left == 0), "the Monitor reaches him only for a catch"
         assert {role: cards(poster, role, moment) for role in ROLES} == turns[-1].hands_after()
     assert poster.findtext(SVG + "desc") == " ".join(last_words(divisor, whole, acts)) + "."
 
@@ -355,6 +377,7 @@ def mark_a_show(seed, hand_size, deal_count):
     check_the_billing(poster, acts)
     check_the_reel(poster)
     watch_the_replay(poster, turns)
+    watch_the_cards_fly(poster, turns)
     watch_the_finale(poster, turns, divisor, whole, acts)
     check_the_printed_commentary(printed, turns, last_words(divisor, whole, acts))
     seen.add("an escape" if whole % divisor else f"a catch by the {turns[-1].role}'s card")
