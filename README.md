@@ -2,7 +2,7 @@
 
 Six circus acts duel over long division. The Escapist and the Hall Monitor take turns bringing down a digit from their face-up hands. If the sum ever comes out even, the remainder is caught. If the cards run out first, he's out of the fire door.
 
-The command runs a tournament, prints the standings and the tightest match with its working, and saves them as an animated SVG poster. Open that in a browser. The replay takes about a minute, and then repeats.
+The command runs a tournament, prints the standings and the tightest match with its working, and saves them as an animated SVG poster. Open that in a browser. The replay takes about a minute with six cards each, and then repeats.
 
     stet build
     tmp/main                                           # saves poster.svg
@@ -50,9 +50,10 @@ These hold for every seed, hand size and number of deals, of the calls that retu
 Any of these would stop the command with a panic: an opening that's a multiple of its divisor, a card that isn't in the mover's hand, a move after the end, or an animation whose times are out of order.
 
 ## What's only tested
-- That dealing finishes, and takes its cards from one deck with three of each digit. Nothing checks that the shuffle is even.
+- That dealing finishes, and takes its cards from one deck with three of each digit. Over 9,000 deals, no divisor or digit is favored and hardly a deal comes twice.
+- That each act is billed under its own name.
 - The options, the exit codes, where the poster and the printed text go, and that the same options give the same show.
 - All that's printed. The working's lines and columns are checked for every step that the divisors 11 to 19 allow, and on generated matches.
-- All that's drawn. test/teacher.py stops 77 posters at each turn and at the finale. By its own arithmetic it checks the working, the spotlight and its notes, what trembles, the hands, the captions, the stars, the cards dodged, the acrobat's rope and the fire door. It checks the printed commentary too, and that the poster has the printed standings and cast.
+- All that's drawn. test/teacher.py stops 77 posters at each turn and at the finale. By its own arithmetic it checks the working, the spotlight and its notes, what trembles, the hands, whose turn it is, where each card flies to, the captions, the stars, the cards dodged and the fire door. It checks where both performers stand, and that neither hides a figure. It also checks the title, the printed commentary, and that the poster has the printed standings and cast.
 
-The teacher reads the SVG with a small viewer of its own, and not with a browser. How the poster looks was checked by eye, in Chromium only. No test looks at overlaps, the arrow that shows whose turn it is, the cards in flight or the Monitor's movements.
+The teacher reads the SVG with a small viewer of its own, and not with a browser. How the poster looks was checked by eye, in Chromium and as a still in librsvg, with the font DejaVu Serif. No test looks at other overlaps, at the swing of the net or at the performers in mid-air.
