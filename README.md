@@ -17,7 +17,7 @@ As the Monitor, every act plays the fatal digit if it can. As the Escapist, none
 |-|-|
 | The Hoarder | the digit that he has most copies of |
 | The Coward | the digit that leaves the next step furthest short of a multiple, whichever role he has |
-| Madame Two-Moves-Ahead | the digit that leaves the fewest replies that end in a catch, at once or on her own next move, or as the Monitor the most |
+| Madame Two-Moves-Ahead | as the Escapist, a safe card if she has one, and among those the digit that leaves the fewest replies that end in a catch, at once or on her own next move. With no safe card, she chooses a trap in the same way. As the Monitor, the digit that leaves the most such replies |
 | The Daredevil | a digit that leaves the fatal one in the Escapist's hand, but as the Escapist avoids handing it to the Monitor |
 | The Strongman | his highest digit |
 | The Parrot | the digit nearest to the last one |
@@ -37,6 +37,7 @@ These hold for every seed, hand size and number of deals, of the calls that retu
 - He's caught exactly when the dividend is a multiple of the divisor, and play stops there. He escapes exactly when it isn't and both hands are empty.
 - Its turns lead from the deal to the end with none missing, and their cards are the digits that the working brings down. Each was chosen by the act on that side.
 - No Monitor passes up a catch, and no Escapist plays the fatal digit while he holds another. Otherwise each act plays as the table above says, and takes the lowest of cards that it likes equally. src/tastes.stet has that table as arithmetic.
+- As the Escapist, Madame never brings down a deadly card while she holds a safe one. So she's only caught, at once or by the reply, on a turn when all of her cards were deadly.
 - A turn counts as a near miss exactly when it fits the definition above, and the cards dodged are the deadly ones that he held on those turns.
 - He survives every near miss and the reply to it. Whenever he does play a deadly card, he's caught at once or by the reply.
 

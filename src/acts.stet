@@ -1,8 +1,8 @@
 // The billed acts, and how each one chooses a card. Every act plays both roles.
 import ./chase { Chase }
-import ./danger { pounce }
+import ./danger { is_deadly, pounce, would_finish_him }
 import ./division { Digit }
-import ./tastes { catching_replies, ends_in_catch, leaves, liking }
+import ./tastes { catching_replies, ends_in_catch, leaves, liking, shuns }
 
 pub table Act | title: Str               | billing: Str {
   hoarder     | "The Hoarder"            | "Will only part with a spare"
@@ -14,7 +14,8 @@ pub table Act | title: Str               | billing: Str {
 }
 
 // All acts share two instincts, so that no near miss is just a Monitor's blunder. Otherwise an act
-// plays the card that appeals to it most, or the lowest of those.
+// plays the card that appeals to it most, or the lowest of those, and one that it's wary of only as
+// a last resort.
 pub fn Act.choose(self, game: Chase) -> Digit {
   require game.winner() is none
   claim game.choices().has(result)
@@ -28,10 +29,17 @@ pub fn Act.choose(self, game: Chase) -> Digit {
     game.escapist.all(card => is_fatal(game, card))
   }
 
-  // Otherwise no harmless card is more to the act's taste, or as much so and lower.
+  // As the Escapist, Madame never brings down a deadly card while she holds a safe one.
+  claim if self == :madame and game.mover() == :escapist and would_finish_him(game, result) {
+    game.escapist.all(card => would_finish_him(game, card))
+  }
+
+  // Otherwise no harmless card is more to the act's taste, or as much so and lower, unless the act
+  // shuns that card and has found one that it doesn't.
   claim if not is_fatal(game, result) {
     every card in game.choices() {
       is_fatal(game, card)
+        or (shuns(self, game, card) and not shuns(self, game, result))
         or liking(self, game, card) < liking(self, game, result)
         or (liking(self, game, card) == liking(self, game, result) and card >= result)
     }
@@ -39,11 +47,20 @@ pub fn Act.choose(self, game: Chase) -> Digit {
 
   if game.mover() == :monitor and pounce(game) is some(fatal) { return fatal }
   harmless = game.choices().filter(card => game.sum.fatal_digit() != card)
-  harmless.max_by(card => (@appeal(game, card), -card)) else game.choices()[0]
+  best = harmless.max_by(card => (not @is_wary_of(game, card), @appeal(game, card), -card))
+  best else game.choices()[0]
 }
 
 spec fn is_fatal(game: Chase, card: Digit) -> Bool {
   (10 * game.sum.remainder + card) % game.sum.divisor == 0
+}
+
+// Madame sees that any Monitor would spring a trap. The other acts may walk into one.
+fn Act.is_wary_of(self, game: Chase, card: Digit) -> Bool {
+  proved require game.winner() is none and game.choices().has(card)
+  claim if not is_fatal(game, card) { result == shuns(self, game, card) }
+
+  self == :madame and game.mover() == :escapist and is_deadly(game, card)
 }
 
 fn Act.appeal(self, game: Chase, card: Digit) -> Int {

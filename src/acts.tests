@@ -82,6 +82,19 @@ test "as the Escapist, the Daredevil keeps a fatal digit, unless the Monitor has
   expect flee(:daredevil, [2, 3, 4], [0, 0, 7]) == 3
 }
 
+test "Madame takes a safe card, even if a trap has fewer replies that end in a catch" {
+  // Only his 7 springs the trap of her 2. After her 8, either of his 8s makes both her 2s fatal.
+  expect flee(:madame, [2, 2, 8], [7, 8, 8]) == 8
+}
+
+test "another act may still walk into a trap" { expect flee(:hoarder, [2, 2, 8], [7, 8, 8]) == 2 }
+
+test "with no safe card, Madame plays the trap with the fewest catches, and not the fatal digit" {
+  expect flee(:madame, [1, 2, 4], [4, 7, 7]) == 4
+  expect flee(:madame, [1, 2, 4], [0, 4, 7]) == 2
+  expect flee(:madame, [1, 1, 9], [5, 5, 5]) == 9
+}
+
 test "as the Monitor, Madame counts each card that would get him caught" {
   expect hunt(:madame, [5, 5, 7], [2, 2, 9, 9]) == 9
   expect hunt(:madame, [5, 7, 7], [2, 2, 9, 9]) == 2

@@ -109,6 +109,17 @@ pub proof fn only_deadly_cards_finish_him(played: Match, index: Int) {
   }
 }
 
+// Madame is never caught on a turn when she held a safe card, or by the reply to it.
+pub proof fn madame_is_only_caught_when_cornered(played: Match, index: Int) {
+  require 0 <= index < played.turns.size, played.turns[index].before.mover() == :escapist
+  require played.escapist == :madame
+
+  spec game = played.turns[index].before
+  claim played.survives(index) or game.escapist.all(card => would_finish_him(game, card))
+
+  only_deadly_cards_finish_him(played, index)
+}
+
 // Matches are compared by these fields, in this order.
 pub data Tightness { near_misses: Int, cards_dodged: Int, turns: Int }
 

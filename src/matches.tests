@@ -10,6 +10,14 @@ test "a match worked by hand" {
   expect played.tightness() == Tightness { near_misses: 1, cards_dodged: 2, turns: 6 }
 }
 
+test "Madame gets away from the Strongman by passing up a trap" {
+  // At 604846 she holds 7 and 9, and he holds 2 and 4. His 4 would catch her after the 7.
+  deal = Deal { divisor: 17, opening: 60, escapist: [4, 4, 7, 9], monitor: [2, 4, 6, 8] }
+  played = play(deal, :madame, :strongman)
+  expect played.turns.map(turn => turn.card) == [4, 8, 4, 6, 9, 4, 7, 2]
+  expect played.winner == :escapist
+}
+
 test "near misses count for more than cards dodged, and those for more than length" {
   middle = Tightness { near_misses: 2, cards_dodged: 5, turns: 8 }
   expect middle < Tightness { near_misses: 3, cards_dodged: 3, turns: 6 }

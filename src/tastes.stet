@@ -4,6 +4,14 @@ import ./acts { Act }
 import ./chase { Chase, Role }
 import ./division { Digit, Divisor }
 
+// Whether an act would rather play any safe card than this one, however much it likes it.
+pub spec fn shuns(act: Act, game: Chase, card: Digit) -> Bool {
+  divisor = game.sum.divisor
+  act == :madame
+    and game.mover() == :escapist
+    and holds_fatal(divisor, leaves(divisor, game.sum.remainder, card), game.monitor)
+}
+
 // How much an act likes a card of its own that isn't the fatal digit.
 pub spec fn liking(act: Act, game: Chase, card: Digit) -> Int {
   divisor = game.sum.divisor
