@@ -16,6 +16,25 @@ test "the options choose the show, and the same options repeat it" with scenario
   })
 }
 
+// These reports are the owner's. Each is named after its options, such as seed-1-hand-4.txt.
+const reports = embed "reports/"
+
+fn options_for(report_name: Str) -> Text {
+  words = report_name.trim_suffix(".txt").split('-').list()
+  List.filled_by(words.size / 2, pair => "--{words[2 * pair]} {words[2 * pair + 1]}").join(" ")
+}
+
+expect options_for("seed-1-hand-4.txt") == "--seed 1 --hand 4" and options_for("defaults.txt") == ""
+
+test "each of the owner's shows is printed word for word" with scenarios {
+  (name, report) = reports[each(0..reports.size)]
+  with_tool(() => {
+    printed = run_command(options_for(name))
+    expect printed.exit_code == 0 and printed.stderr == ""
+    expect printed.stdout == report.utf8_lossy()
+  })
+}
+
 test "options that are out of range are refused" with scenarios {
   with_tool(() => {
     for option in ["--deals 0", "--hand 2", "--hand 9", "--seed x"] {

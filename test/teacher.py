@@ -389,6 +389,7 @@ def mark_a_show(seed, hand_size, deal_count):
 shows = [(seed, hand_size, 1 + seed % 3) for hand_size in range(3, 9) for seed in range(12)]
 shows += [(17, 3, 1), (30, 3, 1)]  # An escape and a quick catch, with no near miss.
 shows += [(1, 6, 40), (6, 6, 40), (1, 8, 2000)]  # Longer tournaments feature busier matches.
+shows += [(1, 4, 1), (18, 6, 1), (36, 3, 2), (35, 8, 1)]  # The rest of src/reports.
 for show in shows:
     try:
         mark_a_show(*show)
