@@ -386,6 +386,18 @@ def mark_a_show(seed, hand_size, deal_count):
         seen.add("0 taken away")
 
 
+def count_the_stars_at_a_forced_catch():
+    """The Escapist catches himself on turn 15, two turns after his seventh near miss."""
+    poster, _ = make_poster("--seed", 4, "--hand", 8, "--deals", 2)
+    sights = list(look(poster, None))
+    feet = find(poster, "pursuer", sights)
+    left, top, right, bottom = REACH["pursuer"]
+    stars = [s for s in sights if (s.element.get("href"), s.element.get("class")) == ("#star", "gold")]
+    hidden = [s for s in stars if left < s.x - feet.x < right and top < s.y - feet.y < bottom]
+    assert not hidden, f"the Monitor hides {len(hidden)} of the stars"
+
+
+count_the_stars_at_a_forced_catch()
 shows = [(seed, hand_size, 1 + seed % 3) for hand_size in range(3, 9) for seed in range(12)]
 shows += [(17, 3, 1), (30, 3, 1)]  # An escape and a quick catch, with no near miss.
 shows += [(1, 6, 40), (6, 6, 40), (1, 8, 2000)]  # Longer tournaments feature busier matches.
