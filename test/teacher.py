@@ -1,5 +1,6 @@
 #!/usr/bin/env python3
 """Reads posters from the built program as a teacher would, by where the figures are on the page."""
+import math
 import os
 import re
 import subprocess
@@ -7,7 +8,7 @@ from collections import defaultdict
 from copy import deepcopy
 from xml.etree import ElementTree
 
-from viewer import SVG, appearances, duration, look, texts
+from viewer import SVG, appearances, duration, look, texts, transform
 
 ROLES = {"escapist": "Escapist", "monitor": "Hall Monitor"}
 
@@ -19,6 +20,9 @@ STAR_GROWN = 500
 
 # Boxes (left, top, right, bottom) around a performer's feet, from src/poster/art.
 REACH = {"chest": (-48, -98, 48, 0), "pursuer": (-31, -110, 26, 0)}
+
+# The box around the Monitor's fist that holds the net, before it's tilted.
+NET = (-17, -63, 121, 8)
 
 # The box around a figure's baseline, in ems of the widest font in the style.
 FIGURE = (-0.35, -0.75, 0.35, 0)
@@ -40,6 +44,14 @@ CASES = {
     "The Escapist holds it",
     "The Monitor holds it",
     "They both hold it",
+}
+
+# A performer comes closest to a star when it's the last that the match has room for. He survives the
+# reply to a near miss, and needs two cards for one, so that's two or three turns before the end.
+CASES |= {
+    f"{ending} turns after a near miss, with {hand_size} cards"
+    for ending in ("a catch 2", "a catch 3", "an escape 3")
+    for hand_size in range(3, 9)
 }
 seen = set()
 
@@ -209,6 +221,10 @@ def watch_the_cards_fly(poster, turns):
         assert abs(card.x - int(figure.get("x"))) <= 2 and 0 < int(figure.get("y")) - card.y <= 20
 
 
+def gold_stars(sights):
+    return [s for s in sights if (s.element.get("href"), s.element.get("class")) == ("#star", "gold")]
+
+
 def check_the_ropes_and_stars(poster, moment, turns):
     """Each turn so far has a rope, and each near miss a star on that rope and one in the tally."""
     sights = list(look(poster, moment))
@@ -224,7 +240,7 @@ def check_the_ropes_and_stars(poster, moment, turns):
         return None
 
     misses = [step for step, turn in enumerate(turns, 1) if turn.is_near_miss]
-    stars = [s for s in sights if (s.element.get("href"), s.element.get("class")) == ("#star", "gold")]
+    stars = gold_stars(sights)
     assert [step for step in map(rope_under, stars) if step is not None] == misses
     tally = [star for star in stars if rope_under(star) is None]
     (label,) = [sight.element for sight in sights if sight.element.text == "NEAR MISSES"]
@@ -240,17 +256,62 @@ def check_the_ropes_and_stars(poster, moment, turns):
         assert sum(sight.element.text == "PHEW!" for sight in sights) == misses.count(len(turns))
 
 
+def box_around(sight, points):
+    """The box (left, top, right, bottom) on the page, for points that are measured from a Sight."""
+    xs, ys = [sight.x + x for x, _ in points], [sight.y + y for _, y in points]
+    return min(xs), min(ys), max(xs), max(ys)
+
+
+def corners(box):
+    return [(x, y) for x in box[0::2] for y in box[1::2]]
+
+
+def performer_boxes(poster, moment, sights):
+    """Each performer's name and box, and the net's."""
+    boxes = [(name, box_around(find(poster, name, sights), corners(box))) for name, box in REACH.items()]
+    _, (degrees,) = transform(group(poster, "net")[0], moment)
+    cos, sin = math.cos(math.radians(degrees)), math.sin(math.radians(degrees))
+    tilted = [(x * cos - y * sin, x * sin + y * cos) for x, y in corners(NET)]
+    return [*boxes, ("net", box_around(find(poster, "net", sights), tilted))]
+
+
+def star_boxes(poster, sights):
+    outline = list(map(float, re.findall(r"-?[\d.]+", group(poster, "star").get("d"))))
+    boxes = []
+    for star in gold_stars(sights):
+        _, (scale,) = transform(star.element, None)
+        points = [(x * scale, y * scale) for x, y in zip(outline[0::2], outline[1::2])]
+        boxes.append(("star", box_around(star, points)))
+    return boxes
+
+
+def figure_boxes(poster, moment):
+    boxes = []
+    for figure in texts(group(poster, "working"), moment):
+        x, y, size = (int(figure.element.get(key)) for key in ("x", "y", "font-size"))
+        points = [(x + across * size, y + down * size) for across, down in corners(FIGURE)]
+        boxes.append((figure.element.text, box_around(figure, points)))
+    return boxes
+
+
+def check_that_they_are_apart(in_front, behind, moment):
+    for name, (left, top, right, bottom) in in_front:
+        for other, box in behind:
+            is_apart = box[2] <= left or box[0] >= right or box[3] <= top or box[1] >= bottom
+            assert is_apart, f"{name} covers a {other} at {moment} ms"
+
+
 def check_that_no_figure_is_covered(poster, moment):
-    """Neither performer stands in front of the working."""
+    """No performer, net or star is in front of the working."""
     sights = list(look(poster, moment))
-    for name, (left, top, right, bottom) in REACH.items():
-        feet = find(poster, name, sights)
-        for figure in texts(group(poster, "working"), moment):
-            x, y, size = (int(figure.element.get(key)) for key in ("x", "y", "font-size"))
-            x, y = figure.x + x - feet.x, figure.y + y - feet.y
-            is_beside = x + FIGURE[2] * size <= left or x + FIGURE[0] * size >= right
-            is_over_or_under = y + FIGURE[3] * size <= top or y + FIGURE[1] * size >= bottom
-            assert is_beside or is_over_or_under, f"{name} covers a {figure.element.text} at {moment} ms"
+    in_front = performer_boxes(poster, moment, sights) + star_boxes(poster, sights)
+    check_that_they_are_apart(in_front, figure_boxes(poster, moment), moment)
+
+
+def check_that_no_star_is_covered(poster, moment):
+    """Each star is wholly clear of both performers and the net."""
+    sights = list(look(poster, moment))
+    check_that_they_are_apart(performer_boxes(poster, moment, sights), star_boxes(poster, sights), moment)
 
 
 def check_the_reel(poster):
@@ -303,6 +364,8 @@ def watch_the_finale(poster, turns, divisor, whole, acts):
         assert mark_the_sum(poster, moment) == (divisor, whole)
         assert words(poster, "chest", moment) == [str(left)]
         assert words(poster, "spotlight", moment) == [cry, "remainder", str(left)]
+    for moment in (start + SETTLED, None, *range(math.ceil(start), int(start + SETTLED), 200)):
+        check_that_no_star_is_covered(poster, moment)
     for moment in (start + SETTLED, None):
         assert words(poster, "captions", moment) == last_words(divisor, whole, acts)
         everything = [text.text for text in visible_texts(poster, moment)]
@@ -382,26 +445,19 @@ def mark_a_show(seed, hand_size, deal_count):
     check_the_printed_commentary(printed, turns, last_words(divisor, whole, acts))
     seen.add("an escape" if whole % divisor else f"a catch by the {turns[-1].role}'s card")
     seen.add("a near miss" if any(turn.is_near_miss for turn in turns) else "no near miss")
+    for later, turn in enumerate(reversed(turns)):
+        if turn.is_near_miss and later <= 3:
+            ending = "an escape" if whole % divisor else "a catch"
+            seen.add(f"{ending} {later} turns after a near miss, with {hand_size} cards")
     if "0" in str(whole // divisor):
         seen.add("0 taken away")
 
 
-def count_the_stars_at_a_forced_catch():
-    """The Escapist catches himself on turn 15, two turns after his seventh near miss."""
-    poster, _ = make_poster("--seed", 4, "--hand", 8, "--deals", 2)
-    sights = list(look(poster, None))
-    feet = find(poster, "pursuer", sights)
-    left, top, right, bottom = REACH["pursuer"]
-    stars = [s for s in sights if (s.element.get("href"), s.element.get("class")) == ("#star", "gold")]
-    hidden = [s for s in stars if left < s.x - feet.x < right and top < s.y - feet.y < bottom]
-    assert not hidden, f"the Monitor hides {len(hidden)} of the stars"
-
-
-count_the_stars_at_a_forced_catch()
 shows = [(seed, hand_size, 1 + seed % 3) for hand_size in range(3, 9) for seed in range(12)]
 shows += [(17, 3, 1), (30, 3, 1)]  # An escape and a quick catch, with no near miss.
 shows += [(1, 6, 40), (6, 6, 40), (1, 8, 2000)]  # Longer tournaments feature busier matches.
 shows += [(1, 4, 1), (18, 6, 1), (36, 3, 2), (35, 8, 1)]  # The rest of src/reports.
+shows += [(18, 3, 1), (14, 4, 1), (15, 4, 1), (15, 5, 1), (13, 7, 1)]  # Catches soon after a near miss.
 for show in shows:
     try:
         mark_a_show(*show)

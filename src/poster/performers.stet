@@ -104,7 +104,8 @@ fn monitor(played: Match, stairs: Staircase, cues: Cues) -> Html {
     swings.append([angle(end - 100, net_raised), angle(end + 100, net_dropped)])
   }
 
-  net = shifted(Point { x: 20, y: -52 }, cues.reel.animate(:rotate, swings, net_art))
+  swinging = cues.reel.animate(:rotate, swings, net_art)
+  net = shifted(Point { x: 20, y: -52 }, "<g id='net'>{swinging}</g>")
   cues.reel.animate(:translate, path, "<g id='pursuer'>{monitor_art}</g>{net}")
 }
 
