@@ -65,7 +65,7 @@ fn near_miss(cue: Cue, earlier: Int, stairs: Staircase, cues: Cues) -> Html {
       cue.lands + 1600,
       shifted(Point { x: perch.x + 100, y: perch.y - 92 }, bubble),
     ),
-    shifted(Point { x: perch.x - 58, y: perch.y }, reel.animate(:scale, growth, star)),
+    shifted(stairs.place_of_star(cue.step), reel.animate(:scale, growth, star)),
     shifted(Point { x: 83 + 32 * earlier, y: 909 }, reel.animate(:scale, growth, star)),
   ])
 }

@@ -52,6 +52,13 @@ pub fn Staircase.perch_behind(self, step: Int) -> Point {
   @perch(max(step - if @step_height >= 70 { 1 } else { 2 }, -1))
 }
 
+// Where a near miss's star goes on its rope, in the first column past the figures there. He lasts
+// at least two more turns, so that's never past the sum's last column, and the performers end up
+// further right.
+pub fn Staircase.place_of_star(self, step: Int) -> Point {
+  Point { x: @x(step + 3), y: @rope_y(step) }
+}
+
 // The middle of the digit that this step adds to the dividend.
 pub fn Staircase.place_in_dividend(self, step: Int) -> Point {
   Point { x: @x(step + 1), y: @under(-1) - @digit_size() / 3 }
