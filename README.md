@@ -18,11 +18,11 @@ As the Monitor, every act plays the fatal digit if it can. As the Escapist, none
 | The Hoarder | the digit that he has most copies of |
 | The Coward | the digit that leaves the next step furthest short of a multiple, whichever role he has |
 | Madame Two-Moves-Ahead | as the Escapist, a safe card if she has one, and among those the digit that leaves the fewest replies that end in a catch, at once or on her own next move. With no safe card, she chooses a trap in the same way. As the Monitor, the digit that leaves the most such replies |
-| The Daredevil | a digit that leaves the fatal one in the Escapist's hand, but as the Escapist avoids handing it to the Monitor |
+| The Daredevil | a digit that makes one of the Escapist's digits fatal, but as the Escapist avoids making one of the Monitor's fatal |
 | The Strongman | his highest digit |
 | The Parrot | the digit nearest to the last one |
 
-A *near miss* is a turn on which the Escapist held a deadly card and chose a safe one. A deadly card is the fatal digit, or a *trap* that leaves a fatal digit in the Monitor's hand. The featured match has the most near misses.
+A *near miss* is a turn on which the Escapist held a deadly card and chose a safe one. A deadly card is the fatal digit, or a *trap*, which would make one of the Monitor's digits fatal. The featured match has the most near misses.
 
 ## What's proved
 These hold for every seed, hand size and number of deals, of the calls that return. The proofs stop at the tournament's results, before anything is printed or drawn.

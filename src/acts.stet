@@ -122,7 +122,7 @@ fn is_caught_by_next_move(game: Chase) -> Bool {
 }
 
 // The Daredevil likes to leave the fatal digit in the Escapist's hand, whichever side he's on. But
-// he isn't fool enough to hand it to a Monitor who's about to move.
+// he isn't fool enough to make a digit fatal that's held by a Monitor who's about to move.
 fn thrill(game: Chase) -> Int {
   fatal = game.sum.fatal_digit() else return 0
   if game.mover() == :monitor and game.monitor.has(fatal) { return -1 }

@@ -331,6 +331,10 @@ def watch_the_replay(poster, turns):
     """Stops the replay before each choice, and again once he has landed."""
     starts = scenes(poster)
     assert len(starts) == len(turns) + 1
+    assert words(poster, "captions", 0) == [
+        "They take turns to bring down a digit. If the sum comes out even, he's caught!",
+        "A trap is a card that would make one of the Monitor's digits fatal.",
+    ]
     for turn, start, end in zip(turns, starts, starts[1:]):
         assert mark_the_sum(poster, start) == (turn.divisor, turn.dividend)
         assert words(poster, "chest", start) == [str(turn.dividend % turn.divisor)]

@@ -27,7 +27,7 @@ pub fn draw(played: Match, stairs: Staircase, cues: Cues) -> Html {
 fn running_commentary(played: Match, cues: Cues) -> Html {
   opening = caption(
     "They take turns to bring down a digit. If the sum comes out even, he's caught!",
-    "A trap is a card that would hand the Monitor the fatal digit.",
+    "A trap is a card that would make one of the Monitor's digits fatal.",
   )
   var lines: List<(Int, Html)> = [(0, opening)]
   for cue in cues.turns {
