@@ -17,12 +17,12 @@
 - A deal has a divisor from 11 to 19, a two-digit opening that's larger and isn't a multiple of it, and two hands from a deck with three of each digit.
 - With the same seed and hand size, a longer tournament begins with the same deals.
 - An act that likes several cards equally plays the lowest.
-- If all of Madame's cards are deadly, she still plays a trap before the fatal digit. The other acts may walk into a trap while they hold a safe card.
+- Any act but Madame may walk into a trap while it holds a safe card.
 - The Escapist can be forced to bring down the fatal digit himself, and that's a win for the Monitor.
 - Acts are ranked by wins, and those that are level share a place.
 - Among matches with equally many near misses, the featured one dodged the most deadly cards, then lasted longest, then came first. If a tiny tournament has no near miss, it still features a match, and says that it had none.
 - A step that the divisor doesn't go into is written out in full, with 0 taken away.
-- At the finale, each star is on the rope of its own turn, wholly clear of both performers and the net. No star or performer at rest covers a figure of the working.
+- At the finale, each star is on the rope of its own turn, wholly clear of both performers and the net. No star or performer at rest covers a figure of the working, though a digit may pass behind a star as it falls into place.
 - A viewer that can't animate shows the finished sum, with all of its stars.
 - The poster replaces any file of that name. If it can't be saved, nothing is printed but the error, and the exit code is 1. A bad option exits with 2.
 - If the poster goes where standard output does, as with `-o /dev/stdout` in a pipe or `> poster.svg`, the standings and the match are printed to standard error.

@@ -54,7 +54,7 @@ Any of these would stop the command with a panic: an opening that's a multiple o
 - That dealing finishes, and takes its cards from one deck with three of each digit. Over 9,000 deals, no divisor or digit is favored and hardly a deal comes twice.
 - That each act is billed under its own name.
 - The options, the exit codes, where the poster and the printed text go, and that the same options give the same show.
-- All that's printed. The working's lines and columns are checked for every step that the divisors 11 to 19 allow, and on generated matches.
-- All that's drawn. test/teacher.py stops 77 posters at each turn and at the finale. By its own arithmetic it checks the working, the spotlight and its notes, what trembles, the hands, whose turn it is, where each card flies to, the captions, the stars, the cards dodged and the fire door. It checks where both performers stand, and that neither hides a figure. It also checks the title, the printed commentary, and that the poster has the printed standings and cast.
+- All that's printed. The working's lines and columns are checked for every step that the divisors 11 to 19 allow, and on generated matches. Eight whole reports, in src/reports, are compared word for word.
+- All that's drawn. test/teacher.py stops 86 posters at each turn and at the finale. By its own arithmetic it checks the working, the spotlight and its notes, what trembles, the hands, whose turn it is, where each card flies to, the captions, the stars, the cards dodged and the fire door. It checks where both performers stand, and that no performer, net or star hides a figure. Through the finale, and in a still, it checks that each star is wholly clear of both performers and the net. For that it sees, at every hand size, each ending that can closely follow a near miss. It also checks the title, the printed commentary, and that the poster has the printed standings and cast.
 
-The teacher reads the SVG with a small viewer of its own, and not with a browser. How the poster looks was checked by eye, in Chromium and as a still in librsvg, with the font DejaVu Serif. No test looks at other overlaps, at the swing of the net or at the performers in mid-air.
+The teacher reads the SVG with a small viewer of its own, and not with a browser. How the poster looks was checked by eye, in Chromium and as a still in librsvg, with the font DejaVu Serif. No test looks at other overlaps, at the swing of the net or at the performers in mid-air before the finale.
