@@ -12,17 +12,26 @@
 9. The Escapist starts, and he escapes if a remainder is left when both hands are empty.
 10. As the Escapist, Madame never brings down a deadly card while she holds a safe one.
 11. When the replay ends, there's one star in view on the ropes for each near miss.
+12. Every slip is real, and none is missed: each digit named wins against any defence, and no other does. A slip is a turn on which the player, pupil or act, held a winning card and brought down one that wasn't.
+13. A single match is replayed exactly as it was given, or refused. A refusal prints no report and leaves any poster untouched.
+14. The rules of the sum, the hands, the spotlight and near misses (1 to 4, 8, 9 and 11) hold for pupils too.
+15. When the replay of a single match ends, each slip has a mark in full view on its own rope, clear of the figures and the stars.
 
 ## Other rules that a user would notice
-- A deal has a divisor from 11 to 19, a two-digit opening that's larger and isn't a multiple of it, and two hands from a deck with three of each digit.
+- A tournament's deal has a divisor from 11 to 19, a two-digit opening that's larger and isn't a multiple of it, and two hands from a deck with three of each digit.
 - With the same seed and hand size, a longer tournament begins with the same deals.
 - An act that likes several cards equally plays the lowest.
 - Any act but Madame may walk into a trap while it holds a safe card.
-- The Escapist can be forced to bring down the fatal digit himself, and that's a win for the Monitor.
+- The Escapist can be forced to bring down the fatal digit himself, or as a pupil choose to, and that's a win for the Monitor.
 - Acts are ranked by wins, and those that are level share a place.
 - Among matches with equally many near misses, the featured one dodged the most deadly cards, then lasted longest, then came first. If a tiny tournament has no near miss, it still features a match, and says that it had none.
 - A step that the divisor doesn't go into is written out in full, with 0 taken away.
 - At the finale, each star is on the rope of its own turn, wholly clear of both performers and the net. No star or performer at rest covers a figure of the working, though a digit may pass behind a star as it falls into place.
 - A viewer that can't animate shows the finished sum, with all of its stars.
 - The poster replaces any file of that name. If it can't be saved, nothing is printed but the error, and the exit code is 1. A bad option exits with 2.
-- If the poster goes where standard output does, as with `-o /dev/stdout` in a pipe or `> poster.svg`, the standings and the match are printed to standard error.
+- If the poster goes where standard output does, as with `-o /dev/stdout` in a pipe or `> poster.svg`, the report is printed to standard error. An unfinished match has no poster, so its report always goes to standard output.
+- `--sum`, `--cards` and `--moves` take only the digits 0 to 9 and the one slash, with no spaces or signs. The opening and the divisor are written with just two digits each.
+- A name's 24 characters are counted as a reader sees them, so a letter and its accent are one. Any kind of Unicode space counts as a space, and spaces around a name are kept, so `"madame "` is a pupil.
+- What can't be shown as typed is refused like a control character: a line or paragraph separator, a mark that changes the direction of text, U+FFFE, U+FFFF, and bytes that aren't UTF-8.
+- A near miss doesn't depend on who the Monitor is. A trap is deadly even if a pupil then passes up the catch.
+- A slip's line comes up with its turn's caption, and stays until the next card is down, as a near miss's does. A tournament shows no slips.
