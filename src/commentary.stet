@@ -53,8 +53,9 @@ pub fn answer(played: Match) -> Text {
 }
 
 pub fn verdict(played: Match) -> Text {
-  match played.winner {
-    :escapist => "Escaped! He's out of the fire door, and {played.escapist.title} wins."
-    :monitor => "Caught! The sum comes out even, and {played.monitor.title} wins."
+  winner = played.winner else panic("only a finished match has a verdict")
+  match winner {
+    :escapist => "Escaped! He's out of the fire door, and {played.escapist.title()} wins."
+    :monitor => "Caught! The sum comes out even, and {played.monitor.title()} wins."
   }
 }

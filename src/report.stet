@@ -39,7 +39,7 @@ fn replay(played: Match) -> Text {
   start = Chase(played.end.deal)
   cast: List<List<Text>> = Role.all.map(role => [
     role.title,
-    played.act(role).title,
+    played.player(role).title(),
     start.hand(role).map(card => "{card}").join(" "),
   ])
   var text = "THE TIGHTEST MATCH: {commentary.tightness(played)}\n"

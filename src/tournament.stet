@@ -32,11 +32,11 @@ spec fn Results.is_tallied(self) -> Bool {
 }
 
 spec fn is_escape_by(played: Match, act: Act) -> Bool {
-  played.escapist == act and played.end.sum.remainder != 0
+  played.escapist == :act(act) and played.end.sum.remainder != 0
 }
 
 spec fn is_catch_by(played: Match, act: Act) -> Bool {
-  played.monitor == act and played.end.sum.remainder == 0
+  played.monitor == :act(act) and played.end.sum.remainder == 0
 }
 
 // The featured match was played, it's tighter than all before it, and none after it is tighter.
@@ -74,8 +74,8 @@ fn play_round(deal: Deal) -> List<Match> {
   claim result.size == pairings.size
   claim every i, played in result {
     played.end.deal == deal
-      and played.escapist == pairings[i].escapist
-      and played.monitor == pairings[i].monitor
+      and played.escapist == :act(pairings[i].escapist)
+      and played.monitor == :act(pairings[i].monitor)
   }
 
   pairings.map(pairing => matches.play(deal, pairing.escapist, pairing.monitor))
@@ -95,8 +95,10 @@ fn Results.record(edit self, played: Match) {
 
   @history = proof_only(@history + [played])
   @match_count += 1
-  edit score = @scores[Int(played.act(played.winner))]
-  match played.winner {
+  winner = played.winner else panic("acts play to the end")
+  :act(act) = played.player(winner) else panic("only acts enter a tournament")
+  edit score = @scores[Int(act)]
+  match winner {
     :escapist => score.escapes += 1
     :monitor => score.catches += 1
   }
@@ -126,8 +128,8 @@ pub fn run(program: Program) -> Results {
   claim result.history.size == 30 * program.deal_count
   claim every i, played in result.history {
     played.end.deal == deals.deal(program.seed, i / 30, program.hand_size)
-      and played.escapist == pairings[i % 30].escapist
-      and played.monitor == pairings[i % 30].monitor
+      and played.escapist == :act(pairings[i % 30].escapist)
+      and played.monitor == :act(pairings[i % 30].monitor)
   }
 
   // Every win goes to the act that earned it, and none is lost or counted twice.
@@ -153,8 +155,8 @@ pub fn run(program: Program) -> Results {
     invariant results.is_tallied() and results.history.size == 30 * number
     invariant every i, played in results.history {
       played.end.deal == deals.deal(program.seed, i / 30, program.hand_size)
-        and played.escapist == pairings[i % 30].escapist
-        and played.monitor == pairings[i % 30].monitor
+        and played.escapist == :act(pairings[i % 30].escapist)
+        and played.monitor == :act(pairings[i % 30].monitor)
     }
 
     results.record_round(play_round(program.deal(number)))

@@ -21,8 +21,8 @@ fn compare_with_plain_list(program: Program) {
   expect results.match_count == 30 * program.deal_count
   expect results.scores == Act.all.map(act => Score {
     act,
-    escapes: all.count(played => played.escapist == act and played.end.sum.remainder != 0),
-    catches: all.count(played => played.monitor == act and played.end.sum.remainder == 0),
+    escapes: all.count(played => played.escapist == :act(act) and played.end.sum.remainder != 0),
+    catches: all.count(played => played.monitor == :act(act) and played.end.sum.remainder == 0),
   })
 
   best = results.featured.tightness()

@@ -37,7 +37,7 @@ fn name_plate(played: Match, role: Role, y: Int, cues: Cues) -> Html {
     Point { x: left + 30, y: y - 23 },
     role.title.upper_ascii(),
   )
-  name = style.write(Point { x: left + 30, y }, played.act(role).title)
+  name = style.write(Point { x: left + 30, y }, played.player(role).title())
   arrow: Html = "<path d='M{left + 2} {y - 33}l21 15l-21 15Z' class='{style.color.name}'/>"
   arrows = cues.turns
     .filter(cue => cue.turn.before.mover() == role)

@@ -26,7 +26,7 @@ pub fn draw(results: Results) -> Text {
 }
 
 fn top_billing(featured: Match) -> Html {
-  words = "★ Tonight! {featured.escapist.title} flees {featured.monitor.title} ★"
+  words = "★ Tonight! {featured.escapist.title()} flees {featured.monitor.title()} ★"
   Lettering { size: 28, color: :cream }.fit(Point { x: 600, y: 326 }, 1090, words)
 }
 
