@@ -2,6 +2,7 @@
 import ./chase { Chase }
 import ./danger { Turn, pounce }
 import ./division { Digit }
+import ./inquest { Inquest, Slip }
 import ./matches { Match }
 
 // Who holds the fatal digit.
@@ -40,6 +41,18 @@ fn way_to_lose(game: Chase, card: Digit) -> Text {
   "{card} then {reply}"
 }
 
+pub fn slip(slip: Slip) -> Text {
+  "Slip! {slip.winning_digits.map(digit => "{digit}").join(" or ")} would have won."
+}
+
+pub fn cards(hand: [Digit]) -> Text { hand.map(card => "{card}").join(" ") }
+
+// What a pupil needs to know to carry on with an unfinished match.
+pub fn prompt(played: Match) -> Text {
+  game = played.end
+  "{played.player(game.mover()).title()} to play, from {cards(game.choices())}. {threat(game)}"
+}
+
 pub fn tightness(played: Match) -> Text {
   tight = played.tightness()
   misses = tight.near_misses.with_noun("near miss", "near misses")
@@ -58,4 +71,13 @@ pub fn verdict(played: Match) -> Text {
     :escapist => "Escaped! He's out of the fire door, and {played.escapist.title()} wins."
     :monitor => "Caught! The sum comes out even, and {played.monitor.title()} wins."
   }
+}
+
+pub fn best_play(inquest: Inquest) -> Text {
+  "With best play, the {inquest.favorite.title} wins this deal."
+}
+
+pub fn turning_point(inquest: Inquest) -> Text {
+  last = inquest.slips.last() else return "Nobody slipped."
+  "{inquest.slips.size.with_noun("slip", "slips")}. The match was decided at turn {last.turn}."
 }

@@ -58,6 +58,8 @@ pub fn Inquest.new(played: Match) -> Inquest {
   Inquest { favorite: solver.winner(Chase(played.end.deal)), slips }
 }
 
+pub fn slip_at(slips: [Slip], turn: Int) -> Slip? { slips.first_where(slip => slip.turn == turn) }
+
 fn find_winning_digits(edit solver: Solver, game: Chase) -> List<Digit> {
   require game.winner() is none
   claim names_the_winners(result, game)

@@ -3,12 +3,21 @@ import unicode
 import ./chase { Chase, Role }
 import ./commentary
 import ./division { Sum }
+import ./inquest { Inquest, Slip, slip_at }
 import ./matches { Match }
 import ./tournament { Results }
 
+const title = "THE GREAT REMAINDER ESCAPE"
+
 pub fn report(results: Results) -> Text {
-  "THE GREAT REMAINDER ESCAPE\n{summary(results)}\n\n{standings(results)}\n"
-    + replay(results.featured)
+  "{title}\n{summary(results)}\n\n{standings(results)}\n"
+    + replay("THE TIGHTEST MATCH", results.featured, [])
+}
+
+pub fn single_match(played: Match, inquest: Inquest) -> Text {
+  text = "{title}\n\n{replay("THE MATCH", played, inquest.slips)}"
+  if played.winner is none { return text }
+  "{text}\n{commentary.best_play(inquest)}\n{commentary.turning_point(inquest)}\n"
 }
 
 pub fn summary(results: Results) -> Text {
@@ -35,22 +44,25 @@ fn standings(results: Results) -> Text {
   unicode.format_table(rows, [:right, :left, :right, :right, :right])
 }
 
-fn replay(played: Match) -> Text {
+fn replay(heading: Str, played: Match, slips: [Slip]) -> Text {
   start = Chase(played.end.deal)
   cast: List<List<Text>> = Role.all.map(role => [
     role.title,
     played.player(role).title(),
-    start.hand(role).map(card => "{card}").join(" "),
+    commentary.cards(start.hand(role)),
   ])
-  var text = "THE TIGHTEST MATCH: {commentary.tightness(played)}\n"
+  var text = "{heading}: {commentary.tightness(played)}\n"
   text += "{unicode.format_table(cast, [])}\n{working(played.end.sum)}\n"
   for index, turn in played.turns {
     number = "{index + 1}".pad_start(2)
     text += "{number}. {commentary.threat(turn.before)} {commentary.choice(turn)}\n"
     if commentary.near_miss(turn) is some(line) { text += "    {line}\n" }
+    if slip_at(slips, index + 1) is some(slip) { text += "    {commentary.slip(slip)}\n" }
   }
 
-  text + "\n{commentary.verdict(played)}\n{commentary.answer(played)}\n"
+  if not played.turns.is_empty() { text += "\n" }
+  if played.winner is none { return text + "{commentary.prompt(played)}\n" }
+  text + "{commentary.verdict(played)}\n{commentary.answer(played)}\n"
 }
 
 // The sum, set out as it would be in an exercise book.

@@ -1,5 +1,6 @@
 import ./acts { Act }
 import ./deals { Deal, HandSize }
+import ./division
 import ./tournament { Program, Score }
 
 test "the standings put each figure under its heading" {
@@ -21,7 +22,7 @@ test "the standings put each figure under its heading" {
 
 test "a replay, checked by hand" {
   deal = Deal { divisor: 13, opening: 98, escapist: [1, 7, 8], monitor: [2, 5, 5] }
-  expect replay(matches.play(deal, :strongman, :hoarder)) == """
+  expect replay("THE TIGHTEST MATCH", matches.play(deal, :strongman, :hoarder), []) == """
     THE TIGHTEST MATCH: 1 near miss, 2 deadly cards dodged
     Escapist      The Strongman  1 7 8
     Hall Monitor  The Hoarder    2 5 5
@@ -67,7 +68,7 @@ test "a replay, checked by hand" {
 
 test "a replay with a step that takes 0 away, and a catch" {
   deal = Deal { divisor: 17, opening: 18, escapist: [2, 2, 5], monitor: [3, 5, 6] }
-  expect replay(matches.play(deal, :hoarder, :parrot)) == """
+  expect replay("THE TIGHTEST MATCH", matches.play(deal, :hoarder, :parrot), []) == """
     THE TIGHTEST MATCH: 1 near miss, 1 deadly card dodged
     Escapist      The Hoarder  2 2 5
     Hall Monitor  The Parrot   3 5 6
@@ -101,6 +102,55 @@ test "a replay with a step that takes 0 away, and a catch" {
     182325 ÷ 17 = 10725 exactly
 
     """
+}
+
+fn lesson(moves: [division.Digit]) -> Text {
+  deal = Deal { divisor: 19, opening: 58, escapist: [4, 7, 8, 8], monitor: [1, 2, 4, 9] }
+  played = matches.replay(deal, :pupil("Ada"), :pupil("Ben"), moves)
+  single_match(played, Inquest(played))
+}
+
+test "an unfinished match shows its slips so far, and who is to play" {
+  expect lesson([8]) == """
+    THE GREAT REMAINDER ESCAPE
+
+    THE MATCH: 1 near miss, 1 deadly card dodged
+    Escapist      Ada  4 7 8 8
+    Hall Monitor  Ben  1 2 4 9
+
+          30
+       _____
+    19 ) 588
+        -57
+         --
+          18
+          -0
+          --
+          18
+
+     1. The 9 is fatal. The Monitor holds it. The Escapist brings down the 8, and 18 = 0 × 19 + 18.
+        Near miss! He'd have been caught by 7 then 1.
+        Slip! 4 would have won.
+
+    Ben to play, from 1 2 4 9. No digit is fatal.
+
+    """
+}
+
+test "there's just one blank line before the very first move" {
+  expect lesson([])
+    .ends_with("  1\n\nAda to play, from 4 7 8 8. The 9 is fatal. The Monitor holds it.\n")
+}
+
+test "a finished match ends with the inquest" {
+  expect lesson([7, 1]).ends_with("""
+    Caught! The sum comes out even, and Ben wins.
+    5871 ÷ 19 = 309 exactly
+
+    With best play, the Escapist wins this deal.
+    1 slip. The match was decided at turn 1.
+
+    """)
 }
 
 // Checks each line, and the column that it ends in, against the divisor and the dividend alone.
@@ -138,10 +188,12 @@ test "the working of any match is set out in its columns" (
 }
 
 test "so is each step that a deal's divisor allows, both last and with another below it" {
-  for divisor in 11..=19 {
-    for remainder in 1..divisor {
+  for divisor in 11..=98 {
+    // An opening below the divisor stands in for a large remainder, which only a later step leaves.
+    for opening in 10..min(2 * divisor, 100) {
+      if opening == divisor { continue }
       for digit in 0..=9 {
-        var sum = Sum(divisor, divisor + remainder)
+        var sum = Sum(divisor, opening)
         sum.bring_down(digit)
         mark_the_working(sum)
         if sum.remainder == 0 { continue }
