@@ -30,15 +30,26 @@ fn running_commentary(played: Match, cues: Cues) -> Html {
     "A trap is a card that would make one of the Monitor's digits fatal.",
   )
   var lines: List<(Int, Html)> = [(0, opening)]
-  for cue in cues.turns {
-    lines.push((cue.divides, caption(commentary.choice(cue.turn), commentary.near_miss(cue.turn))))
-  }
-
+  for cue in cues.turns { lines.push((cue.divides, turn_caption(cue))) }
   lines.push((cues.finale + 1500, caption(commentary.verdict(played), commentary.answer(played))))
   Html.join(List.filled_by(lines.size, index => {
     end = if index + 1 < lines.size { lines[index + 1].0 } else { cues.reel.length }
     cues.reel.show_between(lines[index].0, end, lines[index].1)
   }))
+}
+
+fn turn_caption(cue: Cue) -> Html {
+  (choice, miss) = (commentary.choice(cue.turn), commentary.near_miss(cue.turn))
+  slip = cue.slip.map(slip => commentary.slip(slip))
+  (some(second), some(third)) = (miss, slip) else return caption(choice, miss else slip)
+
+  // Three lines need smaller letters to fit the band.
+  style = Lettering { size: 22, color: :gold }
+  Html.join([
+    Lettering { ..style, color: :cream }.fit(Point { x: 600, y: 1376 }, 1090, choice),
+    style.fit(Point { x: 600, y: 1403 }, 1090, second),
+    style.fit(Point { x: 600, y: 1430 }, 1090, third),
+  ])
 }
 
 fn caption(first: Str, second: Text?) -> Html {

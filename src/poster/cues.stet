@@ -1,11 +1,13 @@
 // When each thing happens in the replay, in milliseconds.
 import ../danger { Turn }
+import ../inquest { Slip, slip_at }
 import ../matches { Match }
 import ./motion { Reel }
 
-// One turn, which makes this step of the sum. The fields are in the order that things happen.
+// One turn, which makes this step of the sum. The times are in the order that things happen.
 pub data Cue {
   turn: Turn,
+  slip: Slip?,
   step: Int,
   starts: Int,   // The spotlight finds the fatal digit.
   picks: Int,    // A card leaves the hand.
@@ -22,14 +24,16 @@ const plain_pause = 1800
 const danger_pause = 3000
 const finale_length = 10_000
 
-pub fn Cues.new(played: Match) -> Cues {
+pub fn Cues.new(played: Match, slips: [Slip]) -> Cues {
   var turns = List<Cue>(), starts = 0
   for index, turn in played.turns {
     follows_near_miss = index > 0 and played.turns[index - 1].is_near_miss()
-    is_tense = index == 0 or follows_near_miss or not turn.deadly_cards().is_empty()
+    follows_slip = slip_at(slips, index) is not none
+    is_tense = index == 0 or follows_near_miss or follows_slip or not turn.deadly_cards().is_empty()
     picks = starts + if is_tense { danger_pause } else { plain_pause }
     cue = Cue {
       turn,
+      slip: slip_at(slips, index + 1),
       step: index + 1,
       starts,
       picks,

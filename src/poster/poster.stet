@@ -1,6 +1,7 @@
-// The whole poster, 1200 by 1760: the masthead, the stage, and the standings at its foot.
+// The whole poster, 1200 by 1760: the masthead, the stage, and the standings or the inquest.
 import markup
 import ../commentary
+import ../inquest { Inquest, Slip }
 import ../matches { Match }
 import ../report
 import ../tournament { Results, Standing }
@@ -10,15 +11,20 @@ import ./stage
 const style: Html = embed "art/style.svg"
 const masthead: Html = embed "art/masthead.svg"
 
-pub fn draw(results: Results) -> Text {
-  featured = results.featured
+pub fn draw(results: Results) -> Text { assemble(results.featured, [], bill(results)) }
+
+pub fn draw_single_match(played: Match, inquest: Inquest) -> Text {
+  assemble(played, inquest.slips, findings(inquest))
+}
+
+fn assemble(featured: Match, slips: [Slip], foot: Html) -> Text {
   poster: Html = """
     <svg xmlns="http://www.w3.org/2000/svg" viewBox="0 0 1200 1760">
     <title>The Great Remainder Escape</title>
     <desc>{commentary.verdict(featured)} {commentary.answer(featured)}.</desc>
     {style}{masthead}{top_billing(featured)}
-    {stage.draw(featured)}
-    {bill(results)}
+    {stage.draw(featured, slips)}
+    {foot}
     </svg>
 
     """
@@ -28,6 +34,19 @@ pub fn draw(results: Results) -> Text {
 fn top_billing(featured: Match) -> Html {
   words = "★ Tonight! {featured.escapist.title()} flees {featured.monitor.title()} ★"
   Lettering { size: 28, color: :cream }.fit(Point { x: 600, y: 326 }, 1090, words)
+}
+
+fn heading(words: Str) -> Html {
+  Lettering { size: 24, color: :red }.write(Point { x: 600, y: 1476 }, "★ {words} ★")
+}
+
+fn findings(inquest: Inquest) -> Html {
+  finding = Lettering { size: 34, color: :ink }
+  lines = [
+    finding.fit(Point { x: 600, y: 1556 }, 1080, commentary.best_play(inquest)),
+    finding.fit(Point { x: 600, y: 1618 }, 1080, commentary.turning_point(inquest)),
+  ]
+  "{heading("THE INQUEST")}<g id='inquest'>{Html.join(lines)}</g>"
 }
 
 fn bill(results: Results) -> Html {
@@ -41,14 +60,12 @@ fn bill(results: Results) -> Html {
     }))
   }
 
-  heading =
-    Lettering { size: 24, color: :red }.write(Point { x: 600, y: 1476 }, "★ THE STANDINGS ★")
   small_print = Lettering { size: 17, color: :ink, is_aside: true }.fit(
     Point { x: 600, y: 1702 },
     1080,
     report.summary(results),
   )
-  "{heading}<g id='standings'>{entries}</g>{small_print}"
+  "{heading("THE STANDINGS")}<g id='standings'>{entries}</g>{small_print}"
 }
 
 fn entry(standing: Standing, at: Point) -> Html {

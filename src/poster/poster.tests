@@ -15,5 +15,19 @@ test "any match can be drawn" (seed: Int, hand_size: HandSize, escapist: Act, mo
 
 test "a catch on the very first turn can be drawn" {
   deal = deals.Deal { divisor: 13, opening: 98, escapist: [8, 8, 8], monitor: [1, 2, 3] }
-  expect stage.draw(matches.play(deal, :coward, :parrot)).text().contains("988 ÷ 13 = 76 exactly")
+  expect stage.draw(matches.play(deal, :coward, :parrot), [])
+    .text()
+    .contains("988 ÷ 13 = 76 exactly")
+}
+
+test "a single match has each slip's line, and the inquest in place of the standings" {
+  deal = deals.Deal { divisor: 19, opening: 58, escapist: [4, 7, 8, 8], monitor: [1, 2, 4, 9] }
+  played = matches.replay(deal, :pupil("Tom & Zoë"), :pupil("<Ben>"), [8, 9, 8, 2, 7, 4, 4, 1])
+  poster = draw_single_match(played, Inquest(played))
+  expect poster.contains("Tonight! Tom &amp; Zoë flees &lt;Ben&gt;")
+  expect poster.count("Slip!") == 4 and poster.count("Near miss!") == 1
+  expect poster.contains(">Slip! 4 or 7 would have won.<")
+  expect poster.contains(">With best play, the Escapist wins this deal.<")
+  expect poster.contains(">4 slips. The match was decided at turn 6.<")
+  expect not poster.contains("STANDINGS")
 }

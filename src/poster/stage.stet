@@ -1,5 +1,6 @@
 // The middle of the poster, where the featured match is replayed in the school corridor.
 import markup
+import ../inquest { Slip }
 import ../matches { Match }
 import ./captions
 import ./cues { Cues }
@@ -10,9 +11,11 @@ import ./staircase { Staircase }
 
 const corridor: Html = embed "art/corridor.svg"
 
-pub fn draw(played: Match) -> Html {
+pub fn draw(played: Match, slips: [Slip]) -> Html {
+  require played.winner is not none
+
   stairs = Staircase(played)
-  cues = Cues(played)
+  cues = Cues(played, slips)
   Html.join([
     corridor,
     stairs.draw(played, cues),
