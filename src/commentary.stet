@@ -3,7 +3,7 @@ import ./chase { Chase }
 import ./danger { Turn, pounce }
 import ./division { Digit }
 import ./inquest { Inquest, Slip }
-import ./matches { Match }
+import ./matches { BadMove, Match }
 
 // Who holds the fatal digit.
 pub fn holder(game: Chase, fatal: Digit) -> Str {
@@ -51,6 +51,15 @@ pub fn cards(hand: [Digit]) -> Text { hand.map(card => "{card}").join(" ") }
 pub fn prompt(played: Match) -> Text {
   game = played.end
   "{played.player(game.mover()).title()} to play, from {cards(game.choices())}. {threat(game)}"
+}
+
+pub fn objection(move: BadMove) -> Text {
+  match move {
+    :not_held(turn, pupil, card, hand) =>
+      "at turn {turn}, {pupil} can't bring down the {card} from a hand of {cards(hand)}"
+    :left_over(last_turn, moves) =>
+      "the match ended at turn {last_turn}, with {cards(moves)} left over in --moves"
+  }
 }
 
 pub fn tightness(played: Match) -> Text {

@@ -1,5 +1,5 @@
 // These tests run the real main on a simulated machine.
-import server/scenarios { read_file, run_command }
+import server/scenarios { read_file, run_command, write_file }
 
 fn with_tool(scene: fn()) { scenarios.run(main, autostart: false, scene) }
 
@@ -52,5 +52,76 @@ test "a poster that can't be saved is an error" with scenarios {
     failed = run_command("--deals 1 -o missing/show.svg")
     expect failed.exit_code == 1 and failed.stdout == ""
     expect failed.stderr == "remainder-escape: \"missing/show.svg\": no such file or folder\n"
+  })
+}
+
+// These single matches are the owner's too. The first line has the options, and the rest the
+// report.
+const lessons = embed "lessons/"
+
+test "each of the owner's matches is printed word for word, with a poster if it's finished"
+    with scenarios {
+  lesson = lessons[each(0..lessons.size)].1.utf8_lossy()
+  (options, some(report)) = lesson.cut('\n') else panic("the lesson has no report")
+  with_tool(() => {
+    printed = run_command(options)
+    expect printed.exit_code == 0 and printed.stderr == ""
+    expect printed.stdout == report
+    expect (read_file("poster.svg") is none) == report.contains(" to play, from ")
+  })
+}
+
+const class_match = "--sum 50/13 --cards 1479/0358 --escapist 'The Class' --monitor madame"
+
+test "an unfinished match leaves the poster alone, and a finished one replaces it" with scenarios {
+  with_tool(() => {
+    write_file("show.svg", "last week's")
+    expect run_command("{class_match} --moves '' -o show.svg") == run_command(class_match)
+    expect read_file("show.svg") == "last week's"
+    expect run_command("{class_match} --moves 7 -o show.svg").exit_code == 0
+    expect (read_file("show.svg") else "").contains("THE INQUEST")
+      and read_file("poster.svg") is none
+
+    failed = run_command("{class_match} --moves 7 -o missing/show.svg")
+    expect failed.exit_code == 1 and failed.stdout == ""
+  })
+}
+
+test "both sides may have the same player, and a name may start with a dash" with scenarios {
+  (typed, title) = each(("parrot", "The Parrot"), ("-Jo-", "-Jo-"), ("' A  b '", " A  b "))
+  with_tool(() => {
+    printed = run_command("--sum 50/13 --cards 147/035 --escapist {typed} --monitor {typed}")
+    expect printed.stdout.contains("Escapist      {title}  1 4 7\nHall Monitor  {title}  0 3 5\n")
+  })
+}
+
+test "a refusal says what's wrong, and leaves the poster alone" with scenarios {
+  (options, reason) = each(
+    (
+      "{class_match} --moves 44",
+      "at turn 3, The Class can't bring down the 4 from a hand of 1 7 9",
+    ),
+    ("{class_match} --moves 19", "the match ended at turn 2, with 9 left over"),
+    ("{class_match} --escapist coward --moves 4", "4 left over"),
+    ("{class_match} --moves x", "--moves has to be digits"),
+    ("{class_match} --sum 52/13", "isn't a multiple of the divisor"),
+    ("{class_match} --cards 147/0358", "equally many digits"),
+    ("{class_match} --monitor ''", "name can't be empty"),
+    ("{class_match} --seed 1", "don't mix"),
+    ("{class_match} --deals 40", "don't mix"),
+    ("{class_match} --hand 4", "don't mix"),
+    ("--seed 1 --moves ''", "don't mix"),
+    ("--moves ''", "needs all of"),
+    ("--sum 50/13", "needs all of"),
+    ("--cards 147/035", "needs all of"),
+    ("--escapist Ada", "needs all of"),
+    ("--monitor Ben", "needs all of"),
+    ("--sum 50/13 --cards 147/035 --escapist Ada", "needs all of"),
+  )
+  with_tool(() => {
+    write_file("poster.svg", "last week's")
+    refused = run_command(options)
+    expect refused.exit_code == 2 and refused.stdout == "" and refused.stderr.contains(reason)
+    expect read_file("poster.svg") == "last week's"
   })
 }
