@@ -6,6 +6,7 @@ import ../matches { Match }
 import ../report
 import ../tournament { Results, Standing }
 import ./lettering { Lettering, Point }
+import ./marks
 import ./stage
 
 const style: Html = embed "art/style.svg"
@@ -46,7 +47,8 @@ fn findings(inquest: Inquest) -> Html {
     finding.fit(Point { x: 600, y: 1556 }, 1080, commentary.best_play(inquest)),
     finding.fit(Point { x: 600, y: 1618 }, 1080, commentary.turning_point(inquest)),
   ]
-  "{heading("THE INQUEST")}<g id='inquest'>{Html.join(lines)}</g>"
+  legend: Html = if inquest.slips.is_empty() { "" } else { marks.legend(Point { x: 480, y: 1682 }) }
+  "{heading("THE INQUEST")}<g id='inquest'>{Html.join(lines)}</g>{legend}"
 }
 
 fn bill(results: Results) -> Html {

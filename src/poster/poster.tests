@@ -30,4 +30,5 @@ test "a single match has each slip's line, and the inquest in place of the stand
   expect poster.contains(">With best play, the Escapist wins this deal.<")
   expect poster.contains(">4 slips. The match was decided at turn 6.<")
   expect not poster.contains("STANDINGS")
+  expect poster.count("red slip") == 4 + 1  // The legend has one too.
 }

@@ -5,6 +5,7 @@ import ../matches { Match }
 import ./captions
 import ./cues { Cues }
 import ./hands
+import ./marks
 import ./performers
 import ./spotlight
 import ./staircase { Staircase }
@@ -19,6 +20,7 @@ pub fn draw(played: Match, slips: [Slip]) -> Html {
   Html.join([
     corridor,
     stairs.draw(played, cues),
+    marks.draw(stairs, cues),
     spotlight.draw(played, cues),
     captions.draw(played, stairs, cues),
     performers.draw(played, stairs, cues),

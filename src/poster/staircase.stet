@@ -59,6 +59,14 @@ pub fn Staircase.place_of_star(self, step: Int) -> Point {
   Point { x: @x(step + 3), y: @rope_y(step) }
 }
 
+// Where a slip's mark hangs from its rope. Nothing is written under the left end, and the stars and
+// the performers keep to the right of the figures, even if the slip is the last turn.
+pub fn Staircase.place_of_mark(self, step: Int) -> Point {
+  Point { x: @x(step - 1) - @digit_size() / 2, y: @rope_y(step) }
+}
+
+pub fn Staircase.mark_size(self) -> Int { min(32, @digit_size()) }
+
 // The middle of the digit that this step adds to the dividend.
 pub fn Staircase.place_in_dividend(self, step: Int) -> Point {
   Point { x: @x(step + 1), y: @under(-1) - @digit_size() / 3 }
