@@ -31,7 +31,9 @@ fn running_commentary(played: Match, cues: Cues) -> Html {
   )
   var lines: List<(Int, Html)> = [(0, opening)]
   for cue in cues.turns { lines.push((cue.divides, turn_caption(cue))) }
-  lines.push((cues.finale + 1500, caption(commentary.verdict(played), commentary.answer(played))))
+  winner = if played.winner == :escapist { played.escapist } else { played.monitor }
+  ending = caption(commentary.verdict(played), commentary.answer(played), winner.typed_name())
+  lines.push((cues.finale + 1500, ending))
   Html.join(List.filled_by(lines.size, index => {
     end = if index + 1 < lines.size { lines[index + 1].0 } else { cues.reel.length }
     cues.reel.show_between(lines[index].0, end, lines[index].1)
@@ -52,11 +54,12 @@ fn turn_caption(cue: Cue) -> Html {
   ])
 }
 
-fn caption(first: Str, second: Text?) -> Html {
+// `name` is a pupil's that the first line has in it.
+fn caption(first: Str, second: Text?, name: Str = "") -> Html {
   style = Lettering { size: 27, color: :cream }
-  more = second else return style.fit(Point { x: 600, y: 1405 }, 1090, first)
+  more = second else return style.fit(Point { x: 600, y: 1405 }, 1090, first, name)
   Html.join([
-    style.fit(Point { x: 600, y: 1387 }, 1090, first),
+    style.fit(Point { x: 600, y: 1387 }, 1090, first, name),
     Lettering { ..style, color: :gold }.fit(Point { x: 600, y: 1424 }, 1090, more),
   ])
 }

@@ -12,6 +12,9 @@ const left = 66
 const width = 384
 const widest_slot = 64
 
+// A longer name would reach the ropes and their marks.
+const name_width = 326
+
 pub fn draw(played: Match, stairs: Staircase, cues: Cues) -> Html {
   Html.join(Role.all.map(role => hand(played, role, stairs, cues)))
 }
@@ -37,7 +40,8 @@ fn name_plate(played: Match, role: Role, y: Int, cues: Cues) -> Html {
     Point { x: left + 30, y: y - 23 },
     role.title.upper_ascii(),
   )
-  name = style.write(Point { x: left + 30, y }, played.player(role).title())
+  player = played.player(role)
+  name = style.fit(Point { x: left + 30, y }, name_width, player.title(), player.typed_name())
   arrow: Html = "<path d='M{left + 2} {y - 33}l21 15l-21 15Z' class='{style.color.name}'/>"
   arrows = cues.turns
     .filter(cue => cue.turn.before.mover() == role)

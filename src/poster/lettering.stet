@@ -1,5 +1,6 @@
 // Lines of text for the poster.
 import markup
+import unicode
 
 // The cases are the names of classes in art/style.svg.
 pub type Color = ink | red | cream | gold | blue | chalk | spent
@@ -17,17 +18,36 @@ pub data Lettering { size: Int, color: Color, anchor: Anchor = :middle, is_aside
 // `at` is on the baseline.
 pub fn Lettering.write(self, at: Point, words: Str) -> Html {
   classes = if @is_aside { "{@color.name} aside" } else { "{@color.name}" }
+
+  // A viewer drops leading and repeated spaces unless it's told not to, and a name may have them.
+  if words.starts_with(" ") or words.contains("  ") {
+    return """
+      <text x="{at.x}" y="{at.y}" font-size="{@size}" text-anchor="{@anchor.name}" class="{classes}" xml:space="preserve">{words}</text>
+      """
+  }
+
   """
     <text x="{at.x}" y="{at.y}" font-size="{@size}" text-anchor="{@anchor.name}" class="{classes}">{words}</text>
     """
 }
 
-// Like `write`, but in smaller letters if the words would otherwise be wider than `width`.
-pub fn Lettering.fit(self, at: Point, width: Int, words: Str) -> Html {
+// Like `write`, but in smaller letters if the words would otherwise be wider than `width`. `names`
+// has any pupils' names that are among the words, since those may be all wide letters.
+pub fn Lettering.fit(self, at: Point, width: Int, words: Str, names: Str = "") -> Html {
   require not words.is_empty()
 
-  size = min(@size, 100 * width / (letter_width_percent * words.char_count()))
+  extra = names.char_list().sum(char => widest_percent(char) - letter_width_percent)
+  size = min(@size, 100 * width / (letter_width_percent * words.char_count() + extra))
   Lettering { ..self, size }.write(at, words)
+}
+
+// How wide a character of its kind can be, going by DejaVu Serif Bold.
+fn widest_percent(char: Char) -> Int {
+  match char {
+    ' ' | '0'..='9' | 'a'..='l' | 'n'..='v' | 'x'..='z' => 75
+    '!'..='\u{17f}' => 120  // The rest of the Latin alphabets.
+    else => if unicode.char_width(char) == 0 { letter_width_percent } else { 140 }
+  }
 }
 
 test "long lines shrink to fit, and short ones don't grow" {
@@ -35,4 +55,13 @@ test "long lines shrink to fit, and short ones don't grow" {
   origin = Point { x: 0, y: 0 }
   expect style.fit(origin, 620, "a".repeat(50)).text().contains(`font-size="20"`)
   expect style.fit(origin, 620, "a").text().contains(`font-size="30"`)
+}
+
+test "a name has room for wide letters, and keeps its spaces" {
+  style = Lettering { size: 30, color: :ink }
+  origin = Point { x: 0, y: 0 }
+  (name, size) = each(("nnnnnnnnnn", 24), ("WWWWWWWWWW", 15), ("ЖЖЖЖЖЖЖЖЖЖ", 12))
+  expect style.fit(origin, 180, name, name).text().contains("font-size=\"{size}\"")
+  expect style.write(origin, each(" a", "a  b")).text().contains(`xml:space="preserve"`)
+  expect not style.write(origin, "a b").text().contains("xml:space")
 }

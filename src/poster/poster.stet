@@ -34,7 +34,8 @@ fn assemble(featured: Match, slips: [Slip], foot: Html) -> Text {
 
 fn top_billing(featured: Match) -> Html {
   words = "★ Tonight! {featured.escapist.title()} flees {featured.monitor.title()} ★"
-  Lettering { size: 28, color: :cream }.fit(Point { x: 600, y: 326 }, 1090, words)
+  names = featured.escapist.typed_name() + featured.monitor.typed_name()
+  Lettering { size: 28, color: :cream }.fit(Point { x: 600, y: 326 }, 1090, words, names)
 }
 
 fn heading(words: Str) -> Html {
