@@ -15,3 +15,7 @@ grep -q '^1,200 matches' first.txt
 grep -q '^60,000 matches' long.txt
 
 "$PROGRAM" --help | grep -q usage
+
+# Of 22,000 deals with eight different digits in each hand, this one took the most searching.
+timeout 2 "$PROGRAM" --sum 35/17 --cards 12345679/12456789 --escapist parrot --monitor hoarder > single.txt
+grep -q '^With best play' single.txt

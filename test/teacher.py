@@ -143,6 +143,9 @@ class Turn:
         self.is_near_miss = bool(deadly) and card not in deadly
         self.dodged = len(deadly) if self.is_near_miss else 0
 
+        # For a slip, the digits that would have won. Only test/inspector.py looks for those.
+        self.missed_wins = []
+
     def hands_after(self):
         hands = deepcopy(self.hands)
         hands[self.role].remove(self.card)
@@ -162,6 +165,8 @@ class Turn:
         if self.is_near_miss:
             ways = [" then ".join(map(str, catch)) for catch in sorted(set(self.catches))]
             lines.append(f"Near miss! He'd have been caught by {', or '.join(ways)}.")
+        if self.missed_wins:
+            lines.append(f"Slip! {' or '.join(map(str, self.missed_wins))} would have won.")
         return lines
 
 
@@ -432,13 +437,7 @@ def compare_the_standings(poster, printed, deal_count):
     assert words(poster, "standings", None) == expected
 
 
-def mark_a_show(seed, hand_size, deal_count):
-    poster, printed = make_poster("--seed", seed, "--hand", hand_size, "--deals", deal_count)
-    compare_the_standings(poster, printed, deal_count)
-    acts, hands = read_the_cast(printed)
-    assert [len(hand) for hand in hands.values()] == [hand_size, hand_size]
-    divisor, whole = mark_the_sum(poster)
-    turns = retell(divisor, whole, hands)
+def mark_the_poster(poster, turns, divisor, whole, acts):
     check_that_a_still_viewer_can_draw_it(poster)
     check_the_title(poster)
     check_the_billing(poster, acts)
@@ -446,6 +445,16 @@ def mark_a_show(seed, hand_size, deal_count):
     watch_the_replay(poster, turns)
     watch_the_cards_fly(poster, turns)
     watch_the_finale(poster, turns, divisor, whole, acts)
+
+
+def mark_a_show(seed, hand_size, deal_count):
+    poster, printed = make_poster("--seed", seed, "--hand", hand_size, "--deals", deal_count)
+    compare_the_standings(poster, printed, deal_count)
+    acts, hands = read_the_cast(printed)
+    assert [len(hand) for hand in hands.values()] == [hand_size, hand_size]
+    divisor, whole = mark_the_sum(poster)
+    turns = retell(divisor, whole, hands)
+    mark_the_poster(poster, turns, divisor, whole, acts)
     check_the_printed_commentary(printed, turns, last_words(divisor, whole, acts))
     seen.add("an escape" if whole % divisor else f"a catch by the {turns[-1].role}'s card")
     seen.add("a near miss" if any(turn.is_near_miss for turn in turns) else "no near miss")
@@ -457,15 +466,20 @@ def mark_a_show(seed, hand_size, deal_count):
         seen.add("0 taken away")
 
 
-shows = [(seed, hand_size, 1 + seed % 3) for hand_size in range(3, 9) for seed in range(12)]
-shows += [(17, 3, 1), (30, 3, 1)]  # An escape and a quick catch, with no near miss.
-shows += [(1, 6, 40), (6, 6, 40), (1, 8, 2000)]  # Longer tournaments feature busier matches.
-shows += [(1, 4, 1), (18, 6, 1), (36, 3, 2), (35, 8, 1)]  # The rest of src/reports.
-shows += [(18, 3, 1), (14, 4, 1), (15, 4, 1), (15, 5, 1), (13, 7, 1)]  # Catches soon after a near miss.
-for show in shows:
-    try:
-        mark_a_show(*show)
-    except Exception:
-        print("with --seed {} --hand {} --deals {}".format(*show))
-        raise
-assert seen == CASES, f"no poster had {CASES - seen}"
+def main():
+    shows = [(seed, hand_size, 1 + seed % 3) for hand_size in range(3, 9) for seed in range(12)]
+    shows += [(17, 3, 1), (30, 3, 1)]  # An escape and a quick catch, with no near miss.
+    shows += [(1, 6, 40), (6, 6, 40), (1, 8, 2000)]  # Longer tournaments feature busier matches.
+    shows += [(1, 4, 1), (18, 6, 1), (36, 3, 2), (35, 8, 1)]  # The rest of src/reports.
+    shows += [(18, 3, 1), (14, 4, 1), (15, 4, 1), (15, 5, 1), (13, 7, 1)]  # Catches soon after a near miss.
+    for show in shows:
+        try:
+            mark_a_show(*show)
+        except Exception:
+            print("with --seed {} --hand {} --deals {}".format(*show))
+            raise
+    assert seen == CASES, f"no poster had {CASES - seen}"
+
+
+if __name__ == "__main__":
+    main()
