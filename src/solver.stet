@@ -11,14 +11,18 @@ spec fn can_escape(divisor: Divisor, remainder: Int, escapist: [Digit], monitor:
   if remainder == 0 { return false }
   if monitor.is_empty() { return true }
   if escapist.size == monitor.size {
-    any at in 0..escapist.size {
-      can_escape(divisor, leaves(divisor, remainder, escapist[at]), escapist.without(at), monitor)
+    any card in escapist {
+      can_escape(divisor, leaves(divisor, remainder, card), less(escapist, card), monitor)
     }
   } else {
-    every at in 0..monitor.size {
-      can_escape(divisor, leaves(divisor, remainder, monitor[at]), escapist, monitor.without(at))
+    every card in monitor {
+      can_escape(divisor, leaves(divisor, remainder, card), escapist, less(monitor, card))
     }
   }
+}
+
+spec fn less(hand: [Digit], card: Digit) -> [Digit] {
+  if hand.find(card) is some(at) { hand.without(at) } else { hand }
 }
 
 // The side that can force a win.
@@ -28,6 +32,44 @@ pub spec fn best_play_winner(game: Chase) -> Role {
   } else {
     :monitor
   }
+}
+
+// The arithmetic above agrees with the rules of the game. A finished game goes to its winner, and
+// any other goes to the player whose turn it is just if one of their cards keeps it that way.
+pub proof fn best_play_follows_the_rules(game: Chase) {
+  claim if game.winner() is some(winner) { best_play_winner(game) == winner }
+  claim if game.winner() is none {
+    (best_play_winner(game) == game.mover())
+      == any card in game.choices() { best_play_winner(game.after(card)) == game.mover() }
+  }
+
+  if game.winner() is none {
+    prove (game.mover() == :escapist) == (game.escapist.size == game.monitor.size)
+    prove every card in game.choices() {
+      (best_play_winner(game.after(card)) == :escapist) == escapes_after(game, card)
+    } by {
+      one_move(game, card)
+    }
+  }
+}
+
+spec fn escapes_after(game: Chase, card: Digit) -> Bool {
+  divisor = game.sum.divisor
+  left = leaves(divisor, game.sum.remainder, card)
+  match game.mover() {
+    :escapist => can_escape(divisor, left, less(game.escapist, card), game.monitor)
+    :monitor => can_escape(divisor, left, game.escapist, less(game.monitor, card))
+  }
+}
+
+proof fn one_move(game: Chase, card: Digit) {
+  require game.winner() is none, game.choices().has(card)
+  claim (best_play_winner(game.after(card)) == :escapist) == escapes_after(game, card)
+
+  spec next = game.after(card)
+  prove next.sum.divisor == game.sum.divisor
+  prove next.sum.remainder == leaves(game.sum.divisor, game.sum.remainder, card)
+  prove next.hand(game.mover()) == less(game.choices(), card)
 }
 
 // All that the rest of a game depends on.
@@ -67,7 +109,12 @@ fn Solver.search(edit self, game: Chase) -> Role {
   require game.winner() is none
   claim result == best_play_winner(game)
 
-  for card in game.choices() {
+  proof best_play_follows_the_rules(game)
+  for at, card in game.choices() {
+    invariant every tried in game.choices()[..at] {
+      best_play_winner(game.after(tried)) != game.mover()
+    }
+
     if @winner(game.after(card)) == game.mover() { return game.mover() }
   }
 
