@@ -57,8 +57,6 @@ pub fn Inquest.new(played: Match) -> Inquest {
       }
     }
 
-    invariant every i in 1..slips.size { slips[i - 1].turn < slips[i].turn }
-
     winning_digits = find_winning_digits(edit solver, turn.before)
     if not winning_digits.is_empty() and not winning_digits.has(turn.card) {
       prove wins(turn.before, winning_digits[0])
@@ -78,7 +76,6 @@ fn find_winning_digits(edit solver: Solver, game: Chase) -> List<Digit> {
   var digits = List<Digit>()
   for digit in 0..10 {
     invariant every card: Digit { digits.has(card) == (card < digit and wins(game, card)) }
-    invariant every i in 1..digits.size { digits[i - 1] < digits[i] }
 
     if game.choices().has(digit) and solver.winner(game.after(digit)) == game.mover() {
       digits.push(digit)

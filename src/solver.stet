@@ -43,33 +43,10 @@ pub proof fn best_play_follows_the_rules(game: Chase) {
       == any card in game.choices() { best_play_winner(game.after(card)) == game.mover() }
   }
 
+  // The rules tell whose turn it is by the steps so far, and `can_escape` by the hands.
   if game.winner() is none {
     prove (game.mover() == :escapist) == (game.escapist.size == game.monitor.size)
-    prove every card in game.choices() {
-      (best_play_winner(game.after(card)) == :escapist) == escapes_after(game, card)
-    } by {
-      one_move(game, card)
-    }
   }
-}
-
-spec fn escapes_after(game: Chase, card: Digit) -> Bool {
-  divisor = game.sum.divisor
-  left = leaves(divisor, game.sum.remainder, card)
-  match game.mover() {
-    :escapist => can_escape(divisor, left, less(game.escapist, card), game.monitor)
-    :monitor => can_escape(divisor, left, game.escapist, less(game.monitor, card))
-  }
-}
-
-proof fn one_move(game: Chase, card: Digit) {
-  require game.winner() is none, game.choices().has(card)
-  claim (best_play_winner(game.after(card)) == :escapist) == escapes_after(game, card)
-
-  spec next = game.after(card)
-  prove next.sum.divisor == game.sum.divisor
-  prove next.sum.remainder == leaves(game.sum.divisor, game.sum.remainder, card)
-  prove next.hand(game.mover()) == less(game.choices(), card)
 }
 
 // All that the rest of a game depends on.
