@@ -10,6 +10,26 @@ The command runs a tournament, prints the standings and the tightest match with 
 
 `--seed` chooses the deals (1 by default), `--deals` is how many each pair plays from both sides (40), and `--hand` is how many cards each player holds (3 to 8, and 6 by default).
 
+## A single match
+Put your pupils' game on a poster, or let them take on an act:
+
+    tmp/main --sum 50/13 --cards 1479/0358 --escapist "The Class" --monitor madame --moves 4
+
+The first four options go together, and don't mix with `--seed`, `--deals` or `--hand`. `-o` works as above.
+
+- `--sum` is the opening and the divisor. The divisor is from 11 to 98. The opening has two digits, is larger, and isn't a multiple of it.
+- `--cards` is the Escapist's hand and the Monitor's: equally many digits, 3 to 8 each, in any order and with any repeats.
+- `--escapist` and `--monitor` are each `hoarder`, `coward`, `madame`, `daredevil`, `strongman` or `parrot`, in capitals or not, or else a pupil's name. A name has 1 to 24 characters, not all spaces, and no control characters.
+- `--moves` lists only the pupils' cards, in the order played. A pupil may bring down any card in their hand.
+
+If the moves run out, it prints the match so far and saves no poster. Add the next card to `--moves`, and run it again:
+
+    The Class to play, from 1 7 9. The 1 is fatal. The Escapist holds it.
+
+A card *wins* if its player can then force a win, whatever the opponent does. A *slip* is a turn on which a pupil or an act held a winning card and brought down one that wasn't. The report and the poster name the digits that would have won, and the poster hangs a red tag with a cross on that rope. A finished match ends with the inquest, which says who wins the deal with best play, and that the last slip decided the match.
+
+A card that the pupil doesn't hold, moves that are left over after the end, or any other mistake is refused with exit code 2, and any poster is left alone.
+
 ## The acts
 As the Monitor, every act plays the fatal digit if it can. As the Escapist, none does unless it must. Otherwise:
 
@@ -25,21 +45,27 @@ As the Monitor, every act plays the fatal digit if it can. As the Escapist, none
 A *near miss* is a turn on which the Escapist held a deadly card and chose a safe one. A deadly card is the fatal digit, or a *trap*, which would make one of the Monitor's digits fatal. The featured match has the most near misses.
 
 ## What's proved
-These hold for every seed, hand size and number of deals, of the calls that return. The proofs stop at the tournament's results, before anything is printed or drawn.
+These hold for every tournament and every single match, of the calls that return. The proofs start once the options have been read, and stop at the results and the inquest, before anything is printed or drawn.
 
 **The sum**
 - Each line of the working is right, and the quotient and remainder multiply back to the dividend. No chase can overflow it.
 - The fatal digit is the one digit that would make the sum come out even, if there is one.
 
 **A match**
-- A deal has a divisor from 11 to 19, a larger opening, and two hands of the size that was asked for.
+- A tournament's deal has a divisor from 11 to 19, a larger opening, and two hands of the size that was asked for. A single match's has a divisor from 11 to 98, a larger opening, and two hands of the same size, from 3 to 8.
 - The players take turns, and each brings down only the cards that they were dealt, once each.
 - He's caught exactly when the dividend is a multiple of the divisor, and play stops there. He escapes exactly when it isn't and both hands are empty.
-- Its turns lead from the deal to the end with none missing, and their cards are the digits that the working brings down. Each was chosen by the act on that side.
-- No Monitor passes up a catch, and no Escapist plays the fatal digit while he holds another. Otherwise each act plays as the table above says, and takes the lowest of cards that it likes equally. src/tastes.stet has that table as arithmetic.
+- Its turns lead from the deal to the end with none missing, and their cards are the digits that the working brings down. On an act's side, each is that act's choice.
+- No act passes up a catch as the Monitor, or as the Escapist plays the fatal digit while it holds another. Otherwise each act plays as the table above says, and takes the lowest of cards that it likes equally. src/tastes.stet has that table as arithmetic.
 - As the Escapist, Madame never brings down a deadly card while she holds a safe one. So she's only caught, at once or by the reply, on a turn when all of her cards were deadly.
 - A turn counts as a near miss exactly when it fits the definition above, and the cards dodged are the deadly ones that he held on those turns.
-- He survives every near miss and the reply to it. Whenever he does play a deadly card, he's caught at once or by the reply.
+- He survives every near miss and the reply to it. Whenever he does play a deadly card, he's caught at once or by the reply, so long as the Monitor is an act.
+
+**A single match**
+- It has the deal and the players that were given, and the pupils' cards are just the moves that were given, in order. It's only unfinished if a pupil is to play.
+- Moves are refused only if one isn't in the pupil's hand, or comes after the end.
+- Every slip is real, and none is missed. Each names the winning digits in the player's hand, once each and lowest first, and no others. The inquest has the side that can force a win from the deal.
+- In any finished match, whoever brings down a winning card takes the match, unless they slip later. After any other card the opponent takes it, unless they slip later.
 
 **A tournament**
 - Each pair of acts plays each deal once from each side, and no other match is counted.
@@ -48,13 +74,16 @@ These hold for every seed, hand size and number of deals, of the calls that retu
 - The featured match is one of those played, and none had more near misses. Ties go to the most cards dodged, then the most turns, then the earliest.
 
 ## What's checked as it runs
-Any of these would stop the command with a panic: an opening that's a multiple of its divisor, a card that isn't in the mover's hand, a move after the end, or an animation whose times are out of order.
+Any of these would stop the command with a panic: an opening that's a multiple of its divisor, a card that isn't in the mover's hand, a move after the end, a poster of an unfinished match, or an animation whose times are out of order. A pupil's wrong move is refused before it gets that far.
 
 ## What's only tested
 - That dealing finishes, and takes its cards from one deck with three of each digit. Over 9,000 deals, no divisor or digit is favored and hardly a deal comes twice.
 - That each act is billed under its own name.
-- The options, the exit codes, where the poster and the printed text go, and that the same options give the same show.
-- All that's printed. The working's lines and columns are checked for every step that the divisors 11 to 19 allow, and on generated matches. Eight whole reports, in src/reports, are compared word for word.
+- That any single match takes under two seconds. Of 22,000 deals of eight different digits each, the one with the most to search takes about 0.15 s.
+- The options, with how a single match's digits and names are read, the refusals' words, the exit codes, where the poster and the printed text go, and that the same options give the same show.
+- All that's printed. The working's lines and columns are checked for every step that the divisors 11 to 98 allow, and on generated matches. Fourteen whole reports, in src/reports and src/lessons, are compared word for word.
 - All that's drawn. test/teacher.py stops 86 posters at each turn and at the finale. By its own arithmetic it checks the working, the spotlight and its notes, what trembles, the hands, whose turn it is, where each card flies to, the captions, the stars, the cards dodged and the fire door. It checks where both performers stand, and that no performer, net or star hides a figure. Through the finale, and in a still, it checks that each star is wholly clear of both performers and the net. For that it sees, at every hand size, each ending that can closely follow a near miss. It also checks the title, the printed commentary, and that the poster has the printed standings and cast.
+- How slips are printed and drawn. test/inspector.py solves at least 180 random matches by itself, and compares their slips and inquests. The teacher marks enough of their posters to see a slip on every turn that can have one, at every hand size. Each slip's line has to be shown in its turn, and its mark has to be on its own rope, clear of the figures, stars, performers, net, cards and names.
+- That names fit. An SVG can't measure its text, so each character of a name gets room for a wide one of its kind. A long name made of rare signs that are wider still, such as ‱, can overrun.
 
 The teacher reads the SVG with a small viewer of its own, and not with a browser. How the poster looks was checked by eye, in Chromium and as a still in librsvg, with the font DejaVu Serif. No test looks at other overlaps, at the swing of the net or at the performers in mid-air before the finale.

@@ -19,3 +19,9 @@ grep -q '^60,000 matches' long.txt
 # Of 22,000 deals with eight different digits in each hand, this one took the most searching.
 timeout 2 "$PROGRAM" --sum 35/17 --cards 12345679/12456789 --escapist parrot --monitor hoarder > single.txt
 grep -q '^With best play' single.txt
+
+# A single match's poster can be piped too, and its report then goes to standard error.
+"$PROGRAM" --sum 50/13 --cards 1479/0358 --escapist 'Tom & Zoë' --monitor madame --moves 7 > lesson.txt
+"$PROGRAM" --sum 50/13 --cards 1479/0358 --escapist 'Tom & Zoë' --monitor madame --moves 7 \
+  -o /dev/stdout 2> piped.txt | cmp - poster.svg
+cmp lesson.txt piped.txt
