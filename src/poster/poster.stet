@@ -34,7 +34,14 @@ fn assemble(featured: Match, slips: [Slip], foot: Html) -> Text {
 
 fn top_billing(featured: Match) -> Html {
   words = "★ Tonight! {featured.escapist.title()} flees {featured.monitor.title()} ★"
-  names = featured.escapist.typed_name() + featured.monitor.typed_name()
+
+  // Madame's title is wider than most words too, which shows when it's there twice.
+  names = if featured.escapist == featured.monitor {
+    featured.escapist.title().repeat(2)
+  } else {
+    featured.escapist.typed_name() + featured.monitor.typed_name()
+  }
+
   Lettering { size: 28, color: :cream }.fit(Point { x: 600, y: 326 }, 1090, words, names)
 }
 

@@ -32,3 +32,9 @@ test "a single match has each slip's line, and the inquest in place of the stand
   expect not poster.contains("STANDINGS")
   expect poster.count("red slip") == 4 + 1  // The legend has one too.
 }
+
+// At the usual size, Chromium draws this line to within four pixels of the frame.
+test "the billing shrinks when Madame flees herself" {
+  played = matches.play(deals.deal(1, 0, 3), :madame, :madame)
+  expect top_billing(played).text().contains(`font-size="20"`)
+}
