@@ -1,5 +1,8 @@
 # Notes
 
+## Open question
+Is it right that `--divisor` sometimes changes an opening? The ticket asks for the same opening as without the option, but that can break rule 16. 84 ÷ 12 comes out even before anyone has played, and 14 ÷ 19 is a sum that `--sum` refuses. For now rule 16 wins, on just those deals. The second kind could be played as dealt, if you don't mind a sum that starts by taking 0 away.
+
 ## Rules that must always hold
 1. Every replay is a correct long division that a teacher could check by hand.
 2. The players take turns, and each brings down only digits from their own hand, each card once.
@@ -16,9 +19,12 @@
 13. A single match is replayed exactly as it was given, or refused. A refusal prints no report and leaves any poster untouched.
 14. The rules of the sum, the hands, the spotlight and near misses (1 to 4, 8, 9 and 11) hold for pupils too.
 15. When the replay of a single match ends, each slip has a mark in full view on its own rope, clear of the figures and the stars.
+16. Every deal has a two-digit opening that's larger than its divisor and isn't a multiple of it.
+17. With `--divisor`, every match of the tournament divides by that number, and each deal has the hands that it has without the option. It has the same opening too, unless that would break rule 16.
 
 ## Other rules that a user would notice
-- A tournament's deal has a divisor from 11 to 19, a two-digit opening that's larger and isn't a multiple of it, and two hands from a deck with three of each digit.
+- A tournament's deal has a divisor from 11 to 19, drawn or chosen, and two hands from a deck with three of each digit.
+- An opening that doesn't suit the chosen divisor moves to the nearest one that does, and upward if two are as near.
 - With the same seed and hand size, a longer tournament begins with the same deals.
 - An act that likes several cards equally plays the lowest.
 - Any act but Madame may walk into a trap while it holds a safe card.
