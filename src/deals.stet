@@ -14,6 +14,8 @@ const copies_of_each_digit = 3
 const lowest_divisor = 11
 const highest_divisor = 19
 
+pub type TournamentDivisor = Int where lowest_divisor <= it <= highest_divisor
+
 // A deal depends on its number and not on the deals before it, so a longer tournament with the same
 // seed begins with the same deals.
 pub fn deal(seed: Int, number: Int, hand_size: HandSize) -> Deal {
@@ -33,6 +35,33 @@ pub fn deal(seed: Int, number: Int, hand_size: HandSize) -> Deal {
     escapist: deck[..hand_size].sorted(),
     monitor: deck[hand_size..2 * hand_size].sorted(),
   }
+}
+
+// The same cards with another divisor. The opening only moves if it has to.
+pub fn Deal.with_divisor(self, divisor: TournamentDivisor) -> Deal {
+  claim result.divisor == divisor and result.escapist == @escapist and result.monitor == @monitor
+
+  // He's never caught before a card is played, and the divisor goes into the opening.
+  claim suits(result.opening, divisor)
+
+  // No opening that suits is nearer to the one that was dealt.
+  claim if suits(@opening, divisor) { result.opening == @opening }
+  claim every other: Opening {
+    if suits(other, divisor) {
+      (result.opening - @opening).abs() <= (other - @opening).abs()
+    }
+  }
+
+  var opening: Int = max(@opening, divisor)
+  if opening % divisor == 0 {
+    opening += if opening == 99 { -1 } else { 1 }
+  }
+
+  Deal { ..self, divisor, opening }
+}
+
+spec fn suits(opening: Int, divisor: TournamentDivisor) -> Bool {
+  opening > divisor and opening % divisor != 0
 }
 
 test "a deal is two sorted hands from one deck" (seed: Int, number: Int, hand_size: HandSize) {
@@ -59,4 +88,23 @@ test "over many deals, no divisor or digit is favored, and hardly a deal comes t
     expect 4200 <= all.sum(dealt => dealt.escapist.count(card => card == digit)) <= 4800
     expect 4200 <= all.sum(dealt => dealt.monitor.count(card => card == digit)) <= 4800
   }
+}
+
+test "another divisor keeps the hands, and moves only an opening that doesn't suit it" {
+  (dealt, divisor, opening) = each(
+    (75, 12, 75),
+    (20, 19, 20),
+    (99, 12, 99),
+    (84, 12, 85),  // 83 is as near.
+    (12, 12, 13),
+    (14, 19, 20),
+    (99, 11, 98),  // 100 has three digits.
+  )
+  before = Deal { divisor: 17, opening: dealt, escapist: [0, 2, 6], monitor: [1, 3, 4] }
+  expect before.with_divisor(divisor) == Deal { ..before, divisor, opening }
+}
+
+test "choosing the divisor that was drawn changes nothing" (seed: Int, hand_size: HandSize) {
+  dealt = deal(seed, 0, hand_size)
+  expect dealt.with_divisor(dealt.divisor) == dealt
 }
