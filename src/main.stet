@@ -3,7 +3,7 @@ import cli
 import io
 import system
 import ./commentary
-import ./deals { HandSize }
+import ./deals { HandSize, TournamentDivisor }
 import ./entry
 import ./inquest { Inquest }
 import ./matches { Match }
@@ -17,15 +17,16 @@ import ./tournament { DealCount, Program }
 // daredevil, strongman, parrot, or a pupil's name. If a pupil's moves run out, it says who is to
 // play, and saves no poster.
 data Options {
-  seed: Int?,              // chooses the deals (1 by default)
-  deals: DealCount?,       // how many deals each pair plays from both sides (40 by default)
-  hand: HandSize?,         // how many cards each player holds, 6 by default
-  sum: Text?,              // a single match's opening and divisor, such as 50/13
-  cards: Text?,            // the Escapist's hand and the Monitor's, such as 1479/0358
-  escapist: cli.AnyText?,  // who plays the Escapist
-  monitor: cli.AnyText?,   // who plays the Hall Monitor
-  moves: Text?,            // only the pupils' cards, in the order played, such as 49
-  out: cli.File?,          // where to save the poster (poster.svg by default)
+  seed: Int?,                   // chooses the deals (1 by default)
+  deals: DealCount?,            // how many deals each pair plays from both sides (40 by default)
+  hand: HandSize?,              // how many cards each player holds, 6 by default
+  divisor: TournamentDivisor?,  // one divisor for every deal of the tournament
+  sum: Text?,                   // a single match's opening and divisor, such as 50/13
+  cards: Text?,                 // the Escapist's hand and the Monitor's, such as 1479/0358
+  escapist: cli.AnyText?,       // who plays the Escapist
+  monitor: cli.AnyText?,        // who plays the Hall Monitor
+  moves: Text?,                 // only the pupils' cards, in the order played, such as 49
+  out: cli.File?,               // where to save the poster (poster.svg by default)
 }
 
 Options is cli.Cli {
@@ -58,17 +59,24 @@ fn main() -> u8 {
 }
 
 fn Options.program(self) -> Program {
-  Program { seed: @seed else 1, deal_count: @deals else 40, hand_size: @hand else 6 }
+  Program {
+    seed: @seed else 1,
+    deal_count: @deals else 40,
+    hand_size: @hand else 6,
+    divisor: @divisor,
+  }
 }
 
-table Mismatch | message: LogLine {
-  mixed        | "a single match's options don't mix with --seed, --deals or --hand"
-  incomplete   | "a single match needs all of --sum, --cards, --escapist and --monitor"
+table Mismatch  | message: LogLine {
+  mixed         | "a single match's options don't mix with --seed, --deals or --hand"
+  mixed_divisor | "a single match's options don't mix with --divisor, since --sum has its divisor"
+  incomplete    | "a single match needs all of --sum, --cards, --escapist and --monitor"
 }
 
 // Plays the match that the options give. There's none if they ask for a tournament.
 fn Options.single_match(self) -> Match? {
   if (@sum, @cards, @escapist, @monitor, @moves) is (none, none, none, none, none) { return none }
+  if @divisor is not none { fail Mismatch.mixed_divisor }
   if (@seed, @deals, @hand) is not (none, none, none) { fail Mismatch.mixed }
   (some(sum), some(cards), some(escapist), some(monitor)) =
     (@sum, @cards, @escapist, @monitor) else fail Mismatch.incomplete

@@ -35,9 +35,19 @@ test "each of the owner's shows is printed word for word" with scenarios {
   })
 }
 
+test "a chosen divisor ends the line at the foot of the poster" with scenarios {
+  with_tool(() => {
+    expect run_command("--seed 2 --deals 1 --hand 4 --divisor 12 -o show.svg").exit_code == 0
+    expect (read_file("show.svg") else "").contains(
+      ">30 matches: every pair, both sides, 1 deal of 4 cards each, seed 2, divisor 12<"
+    )
+  })
+}
+
 test "options that are out of range are refused" with scenarios {
   with_tool(() => {
-    for option in ["--deals 0", "--hand 2", "--hand 9", "--seed x"] {
+    bad_divisors = ["10", "20", "-12", "12.5", "x", "''", ""].map(value => "--divisor {value}")
+    for option in ["--deals 0", "--hand 2", "--hand 9", "--seed x"] + bad_divisors {
       refused = run_command(option)
       expect refused.exit_code == 2 and refused.stdout == ""
       expect refused.stderr.contains(option.cut(' ').0)
@@ -111,6 +121,12 @@ test "a refusal says what's wrong, and leaves the poster alone" with scenarios {
     ("{class_match} --deals 40", "don't mix"),
     ("{class_match} --hand 4", "don't mix"),
     ("--seed 1 --moves ''", "don't mix"),
+    (
+      "--sum 50/13 --cards 1479/0358 --escapist Ada --monitor madame --divisor 13",
+      "don't mix with --divisor",
+    ),
+    ("{class_match} --seed 1 --divisor 13", "don't mix with --divisor"),
+    ("--divisor 13 --moves ''", "don't mix with --divisor"),
     ("--moves ''", "needs all of"),
     ("--sum 50/13", "needs all of"),
     ("--cards 147/035", "needs all of"),

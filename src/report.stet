@@ -23,8 +23,9 @@ pub fn single_match(played: Match, inquest: Inquest) -> Text {
 pub fn summary(results: Results) -> Text {
   program = results.program
   deals = program.deal_count.with_noun("deal", "deals")
+  divisor: Text = if program.divisor is some(chosen) { ", divisor {chosen}" } else { "" }
   "{results.match_count.with_commas()} matches: every pair, both sides, {deals} "
-    + "of {program.hand_size} cards each, seed {program.seed}"
+    + "of {program.hand_size} cards each, seed {program.seed}{divisor}"
 }
 
 fn standings(results: Results) -> Text {

@@ -1,11 +1,16 @@
 // Every act meets every other on every deal, from both sides.
 import ./acts { Act }
-import ./deals { Deal, HandSize }
+import ./deals { Deal, HandSize, TournamentDivisor }
 import ./matches { Match, Tightness }
 
 pub type DealCount = Int where it >= 1, "must be at least 1"
 
-pub data Program { seed: Int, deal_count: DealCount, hand_size: HandSize }
+pub data Program {
+  seed: Int,
+  deal_count: DealCount,
+  hand_size: HandSize,
+  divisor: TournamentDivisor? = none,  // With none, each deal draws its own.
+}
 
 // An act's wins on each side.
 pub data Score { act: Act, escapes: Int, catches: Int }
@@ -127,7 +132,7 @@ pub fn run(program: Program) -> Results {
   // Each deal has a round, in which each of the 30 pairings plays it.
   claim result.history.size == 30 * program.deal_count
   claim every i, played in result.history {
-    played.end.deal == deals.deal(program.seed, i / 30, program.hand_size)
+    played.end.deal == program.deal(i / 30)
       and played.escapist == :act(pairings[i % 30].escapist)
       and played.monitor == :act(pairings[i % 30].monitor)
   }
@@ -154,7 +159,7 @@ pub fn run(program: Program) -> Results {
   for number in 1..program.deal_count {
     invariant results.is_tallied() and results.history.size == 30 * number
     invariant every i, played in results.history {
-      played.end.deal == deals.deal(program.seed, i / 30, program.hand_size)
+      played.end.deal == program.deal(i / 30)
         and played.escapist == :act(pairings[i % 30].escapist)
         and played.monitor == :act(pairings[i % 30].monitor)
     }
@@ -165,7 +170,15 @@ pub fn run(program: Program) -> Results {
   results
 }
 
-fn Program.deal(self, number: Int) -> Deal { deals.deal(@seed, number, @hand_size) }
+fn Program.deal(self, number: Int) -> Deal {
+  claim if @divisor is none { result == deals.deal(@seed, number, @hand_size) }
+  claim if @divisor is some(chosen) {
+    result == deals.deal(@seed, number, @hand_size).with_divisor(chosen)
+  }
+
+  dealt = deals.deal(@seed, number, @hand_size)
+  if @divisor is some(chosen) { dealt.with_divisor(chosen) } else { dealt }
+}
 
 pub data Standing { place: Int, score: Score }
 

@@ -4,7 +4,15 @@ type FewDeals = Int where 1 <= it <= 3
 fn all_matches(program: Program) -> List<Match> {
   var all = List<Match>()
   for number in 0..program.deal_count {
-    deal = deals.deal(program.seed, number, program.hand_size)
+    var deal = deals.deal(program.seed, number, program.hand_size)
+    if program.divisor is some(divisor) {
+      nearest_first =
+        List.filled_by(90, index => 99 - index).sorted_by(opening => (opening - deal.opening).abs())
+      opening = nearest_first.first_where(opening => opening > divisor and opening % divisor != 0)
+        else panic("some opening suits")
+      deal = Deal { ..deal, divisor, opening }
+    }
+
     for escapist in Act.all {
       for monitor in Act.all {
         if escapist != monitor { all.push(matches.play(deal, escapist, monitor)) }
@@ -38,10 +46,20 @@ test "the results agree with a plain list of every match" (
   compare_with_plain_list(Program { seed, deal_count, hand_size })
 }
 
+test "so do the results with a chosen divisor" (
+  seed: Int,
+  deal_count: FewDeals,
+  hand_size: HandSize,
+  divisor: TournamentDivisor,
+) {
+  compare_with_plain_list(Program { seed, deal_count, hand_size, divisor })
+}
+
 // With small hands, many matches tie for the tightest.
 test "so do the results of a long tournament" {
   compare_with_plain_list(Program { seed: 1, deal_count: 40, hand_size: 6 })
   compare_with_plain_list(Program { seed: 2, deal_count: 300, hand_size: 3 })
+  compare_with_plain_list(Program { seed: 2, deal_count: 100, hand_size: 3, divisor: 19 })
 }
 
 test "acts that are level share a place" {
