@@ -14,7 +14,15 @@ grep -q '^1,200 matches' first.txt
 "$PROGRAM" --deals 2000 --hand 8 > long.txt
 grep -q '^60,000 matches' long.txt
 
+# So many deals include openings that don't suit the chosen divisor.
+for divisor in 11 12 13 14 15 16 17 18 19; do
+  "$PROGRAM" --deals 2000 --hand 8 --divisor $divisor > long.txt
+  grep -q "^60,000 matches.*, divisor $divisor\$" long.txt
+  grep -q "^$divisor ) " long.txt
+done
+
 "$PROGRAM" --help | grep -q usage
+"$PROGRAM" --help | grep -q -e '--divisor N .*11 to 19'
 
 # Of 22,000 deals with eight different digits in each hand, this one took the most searching.
 timeout 2 "$PROGRAM" --sum 35/17 --cards 12345679/12456789 --escapist parrot --monitor hoarder > single.txt

@@ -447,8 +447,10 @@ def mark_the_poster(poster, turns, divisor, whole, acts):
     watch_the_finale(poster, turns, divisor, whole, acts)
 
 
-def mark_a_show(seed, hand_size, deal_count):
-    poster, printed = make_poster("--seed", seed, "--hand", hand_size, "--deals", deal_count)
+def mark_a_show(seed, hand_size, deal_count, *options):
+    """Returns the featured match's opening, divisor and hands."""
+    poster, printed = make_poster("--seed", seed, "--hand", hand_size, "--deals", deal_count, *options)
+    assert printed.splitlines()[1] == visible_texts(poster, None)[-1].text
     compare_the_standings(poster, printed, deal_count)
     acts, hands = read_the_cast(printed)
     assert [len(hand) for hand in hands.values()] == [hand_size, hand_size]
@@ -464,6 +466,20 @@ def mark_a_show(seed, hand_size, deal_count):
             seen.add(f"{ending} {later} turns after a near miss, with {hand_size} cards")
     if "0" in str(whole // divisor):
         seen.add("0 taken away")
+    return int(str(whole)[:2]), divisor, hands
+
+
+def mark_the_chosen_divisors():
+    """A tournament of one deal has to feature it, so its cards can be seen with and without --divisor."""
+    for seed, dealt, openings in [
+        (2, 75, {11: 75, 12: 75, 13: 75, 14: 75, 15: 76, 16: 75, 17: 75, 18: 75, 19: 75}),
+        (40, 15, {14: 15, 15: 16, 19: 20}),
+        (113, 99, {11: 98}),
+    ]:
+        opening, _, hands = mark_a_show(seed, 4, 1)
+        assert opening == dealt
+        for divisor, opening in openings.items():
+            assert mark_a_show(seed, 4, 1, "--divisor", divisor) == (opening, divisor, hands), (seed, divisor)
 
 
 def main():
@@ -478,6 +494,7 @@ def main():
         except Exception:
             print("with --seed {} --hand {} --deals {}".format(*show))
             raise
+    mark_the_chosen_divisors()
     assert seen == CASES, f"no poster had {CASES - seen}"
 
 
