@@ -10,12 +10,19 @@ The command runs a tournament, prints the standings and the tightest match with 
 
 `--seed` chooses the deals (1 by default), `--deals` is how many each pair plays from both sides (40), and `--hand` is how many cards each player holds (3 to 8, and 6 by default).
 
+Each deal draws its own divisor. To practise just one, from 11 to 19, add `--divisor`:
+
+    tmp/main --seed 2 --deals 1 --hand 4               # 75 ÷ 11
+    tmp/main --seed 2 --deals 1 --hand 4 --divisor 12  # 75 ÷ 12, with the same hands
+
+Every deal keeps its hands. It keeps its opening too, unless that's a multiple of your divisor or is smaller. Then the opening moves to the nearest one that works, so 84 ÷ 12 becomes 85 ÷ 12, and 14 ÷ 19 becomes 20 ÷ 19. With several deals, another divisor may feature a match from another deal.
+
 ## A single match
 Put your pupils' game on a poster, or let them take on an act:
 
     tmp/main --sum 50/13 --cards 1479/0358 --escapist "The Class" --monitor madame --moves 4
 
-The first four options go together, and don't mix with `--seed`, `--deals` or `--hand`. `-o` works as above.
+The first four options go together, and don't mix with `--seed`, `--deals`, `--hand` or `--divisor`. `-o` works as above.
 
 - `--sum` is the opening and the divisor. The divisor is from 11 to 98. The opening has two digits, is larger, and isn't a multiple of it.
 - `--cards` is the Escapist's hand and the Monitor's: equally many digits, 3 to 8 each, in any order and with any repeats.
@@ -69,6 +76,7 @@ These hold for every tournament and every single match, of the calls that return
 
 **A tournament**
 - Each pair of acts plays each deal once from each side, and no other match is counted.
+- With `--divisor`, every match divides by that number, and each deal has the hands that it has without the option. It has the same opening if that's larger than the divisor and isn't a multiple of it, and otherwise a nearest one that fits. Without the option, each deal is just as the seed dealt it.
 - An act's escapes and catches are just the matches that it won on each side, and the wins add up to the number of matches.
 - The standings list each act once, in order of wins. Its place is one more than the number of acts with more wins.
 - The featured match is one of those played, and none had more near misses. Ties go to the most cards dodged, then the most turns, then the earliest.
@@ -78,11 +86,12 @@ Any of these would stop the command with a panic: an opening that's a multiple o
 
 ## What's only tested
 - That dealing finishes, and takes its cards from one deck with three of each digit. Over 9,000 deals, no divisor or digit is favored and hardly a deal comes twice.
+- That an opening moves upward when two are as near.
 - That each act is billed under its own name.
 - That any single match takes under two seconds. Of 22,000 deals of eight different digits each, the one with the most to search takes about 0.15 s.
 - The options, with how a single match's digits and names are read, the refusals' words, the exit codes, where the poster and the printed text go, and that the same options give the same show.
-- All that's printed. The working's lines and columns are checked for every step that the divisors 11 to 98 allow, and on generated matches. Fourteen whole reports, in src/reports and src/lessons, are compared word for word.
-- All that's drawn. test/teacher.py stops 86 posters at each turn and at the finale. By its own arithmetic it checks the working, the spotlight and its notes, what trembles, the hands, whose turn it is, where each card flies to, the captions, the stars, the cards dodged and the fire door. It checks where both performers stand, and that no performer, net or star hides a figure. Through the finale, and in a still, it checks that each star is wholly clear of both performers and the net. For that it sees, at every hand size, each ending that can closely follow a near miss. It also checks the title, the printed commentary, and that the poster has the printed standings and cast.
+- All that's printed. The working's lines and columns are checked for every step that the divisors 11 to 98 allow, and on generated matches. Eighteen whole reports, in src/reports and src/lessons, are compared word for word.
+- All that's drawn. test/teacher.py stops 102 posters at each turn and at the finale. By its own arithmetic it checks the working, the spotlight and its notes, what trembles, the hands, whose turn it is, where each card flies to, the captions, the stars, the cards dodged and the fire door. It checks where both performers stand, and that no performer, net or star hides a figure. Through the finale, and in a still, it checks that each star is wholly clear of both performers and the net. For that it sees, at every hand size, each ending that can closely follow a near miss. It also checks the title, the printed commentary, and that the poster has the printed standings, cast and description of the tournament.
 - How slips are printed and drawn. test/inspector.py solves at least 180 random matches by itself, and compares their slips and inquests. The teacher marks enough of their posters to see a slip on every turn that can have one, at every hand size. Each slip's line has to be shown in its turn, and its mark has to be on its own rope, clear of the figures, stars, performers, net, cards and names.
 - That names fit. An SVG can't measure its text, so each character of a name gets room for a wide one of its kind. A long name made of rare signs that are wider still, such as ‱, can overrun.
 
