@@ -52,32 +52,32 @@ As the Monitor, every act plays the fatal digit if it can. As the Escapist, none
 A *near miss* is a turn on which the Escapist held a deadly card and chose a safe one. A deadly card is the fatal digit, or a *trap*, which would make one of the Monitor's digits fatal. The featured match has the most near misses.
 
 ## What's proved
-These hold for every tournament and every single match, of the calls that return. The proofs start once the options have been read, and stop at the results and the inquest, before anything is printed or drawn.
+These hold for every tournament and every single match, so long as the command finishes without a panic. They cover playing the matches, scoring them and finding the slips. Reading the options, printing the report and drawing the poster are only tested.
 
 **The sum**
 - Each line of the working is right, and the quotient and remainder multiply back to the dividend. No chase can overflow it.
 - The fatal digit is the one digit that would make the sum come out even, if there is one.
 
 **A match**
-- A tournament's deal has a divisor from 11 to 19, a larger opening, and two hands of the size that was asked for. A single match's has a divisor from 11 to 98, a larger opening, and two hands of the same size, from 3 to 8.
+- A tournament's deal has a divisor from 11 to 19, a larger opening, and two hands of the size that was asked for. A single match's deal has a divisor from 11 to 98, a larger opening, and two hands of the same size, from 3 to 8.
 - The players take turns, and each brings down only the cards that they were dealt, once each.
-- He's caught exactly when the dividend is a multiple of the divisor, and play stops there. He escapes exactly when it isn't and both hands are empty.
-- Its turns lead from the deal to the end with none missing, and their cards are the digits that the working brings down. On an act's side, each is that act's choice.
+- The Escapist is caught exactly when the dividend is a multiple of the divisor, and play stops there. He escapes exactly when it isn't and both hands are empty.
+- A match's turns lead from the deal to the end with none missing, and their cards are the digits that the working brings down. On an act's side, each is that act's choice.
 - No act passes up a catch as the Monitor, or as the Escapist plays the fatal digit while it holds another. Otherwise each act plays as the table above says, and takes the lowest of cards that it likes equally. src/tastes.stet has that table as arithmetic.
 - As the Escapist, Madame never brings down a deadly card while she holds a safe one. So she's only caught, at once or by the reply, on a turn when all of her cards were deadly.
-- A turn counts as a near miss exactly when it fits the definition above, and the cards dodged are the deadly ones that he held on those turns.
+- A turn counts as a near miss exactly when it fits the definition above, and the cards dodged are the deadly ones that the Escapist held on those turns.
 - He survives every near miss and the reply to it. Whenever he does play a deadly card, he's caught at once or by the reply, so long as the Monitor is an act.
 
 **A single match**
 - It has the deal and the players that were given, and the pupils' cards are just the moves that were given, in order. It's only unfinished if a pupil is to play.
 - Moves are refused only if one isn't in the pupil's hand, or comes after the end.
-- Every slip is real, and none is missed. Each names the winning digits in the player's hand, once each and lowest first, and no others. The inquest has the side that can force a win from the deal.
-- In any finished match, whoever brings down a winning card takes the match, unless they slip later. After any other card the opponent takes it, unless they slip later.
+- Every slip is real, and none is missed. Each names the winning digits in the player's hand, once each and lowest first, and no others. The inquest names the side that can force a win from the deal.
+- In any finished match, a player who brings down a winning card, and doesn't slip later, takes the match. A player who brings down any other card loses it, unless the opponent slips later.
 
 **A tournament**
 - Each pair of acts plays each deal once from each side, and no other match is counted.
-- With `--divisor`, every match divides by that number, and each deal has the hands that it has without the option. It has the same opening if that's larger than the divisor and isn't a multiple of it, and otherwise a nearest one that fits. Without the option, each deal is just as the seed dealt it.
-- An act's escapes and catches are just the matches that it won on each side, and the wins add up to the number of matches.
+- With `--divisor`, every match divides by that number, and each deal has the hands that it has without the option. It has the same opening if that's larger than the divisor and isn't a multiple of it, and otherwise the nearest one that works. Without the option, each deal is just as the seed dealt it.
+- An act's escapes and catches are just the matches that it won on each side, and every match is counted once. Adding the two to make its Wins figure is only tested.
 - The standings list each act once, in order of wins. Its place is one more than the number of acts with more wins.
 - The featured match is one of those played, and none had more near misses. Ties go to the most cards dodged, then the most turns, then the earliest.
 
