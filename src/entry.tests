@@ -47,6 +47,49 @@ test "an act's name is that act, in capitals or not" {
   expect player(act.name) == :act(act) and player(act.name.upper_ascii()) == :act(act)
 }
 
+table Space   | char: Char {
+  plain       | ' '
+  no_break    | '\u{a0}'
+  thin        | '\u{2009}'
+  ideographic | '\u{3000}'
+}
+
+// One of an act's names, as somebody might type it.
+data Spelling {
+  act: Act,
+  is_billed: Bool,
+  capitals: [Bool; 32],
+  before: List<Space>,
+  after: List<Space>,
+}
+
+fn Spelling.text(self) -> Text {
+  var typed = ""
+  for space in @before { typed.push_char(space.char) }
+  for at, char in (if @is_billed { @act.title } else { @act.name }).char_list() {
+    typed.push_char(if @capitals[at] { unicode.upper_char(char) } else { unicode.lower_char(char) })
+  }
+
+  for space in @after { typed.push_char(space.char) }
+  typed
+}
+
+test "either name of an act is that act, in any capitals and between any spaces" (
+  spelling: Spelling,
+) {
+  expect player(spelling.text()) == :act(spelling.act)
+}
+
+test "one letter more or less makes a pupil, as typed" {
+  act = each(Act.all)
+  name = each(act.name, act.title)
+  for at in 0..name.size {
+    for typed in ["{name[..at]}{name[at + 1..]}", "{name[..at]}x{name[at..]}", " {name}s"] {
+      expect player(typed) == :pupil(typed)
+    }
+  }
+}
+
 test "anything else is a pupil, as typed" {
   name = each("x", "Tom & Zoë", "The Coward", "madame ", " a  b ", "-7", "👩‍🏫")
   expect player(name) == :pupil(name)

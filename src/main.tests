@@ -1,5 +1,6 @@
 // These tests run the real main on a simulated machine.
 import server/scenarios { read_file, run_command, write_file }
+import ./acts { Act }
 
 fn with_tool(scene: fn()) { scenarios.run(main, autostart: false, scene) }
 
@@ -102,6 +103,18 @@ test "both sides may have the same player, and a name may start with a dash" wit
   with_tool(() => {
     printed = run_command("--sum 50/13 --cards 147/035 --escapist {typed} --monitor {typed}")
     expect printed.stdout.contains("Escapist      {title}  1 4 7\nHall Monitor  {title}  0 3 5\n")
+  })
+}
+
+test "an act's name, copied from a report, gives the same report and poster" with scenarios {
+  act = each(Act.all)
+  (side, other_side) = each(("--escapist", "--monitor"), ("--monitor", "--escapist"))
+  options = "--sum 50/13 --cards 349/234 {other_side} madame {side}"
+  with_tool(() => {
+    printed = run_command("{options} {act.name}")
+    expect printed.exit_code == 0 and printed.stdout.contains("  {act.title}  ")
+    expect run_command("{options} '{act.title}' -o again.svg") == printed
+    expect read_file("again.svg") == read_file("poster.svg")
   })
 }
 
