@@ -21,6 +21,7 @@ Is it right that `--divisor` sometimes changes an opening? The ticket asks for t
 15. When the replay of a single match ends, each slip has a mark in full view on its own rope, clear of the figures and the stars.
 16. Every deal has a two-digit opening that's larger than its divisor and isn't a multiple of it.
 17. With `--divisor`, every match of the tournament divides by that number, and each deal has the hands that it has without the option. It has the same opening too, unless that would break rule 16.
+18. An act's short or billed name always means that act, in capitals or not, and with any spaces at either end.
 
 ## Other rules that a user would notice
 - A tournament's deal has a divisor from 11 to 19, drawn or chosen, and two hands from a deck with three of each digit.
@@ -37,7 +38,8 @@ Is it right that `--divisor` sometimes changes an opening? The ticket asks for t
 - The poster replaces any file of that name. If it can't be saved, nothing is printed but the error, and the exit code is 1. A bad option exits with 2.
 - If the poster goes where standard output does, as with `-o /dev/stdout` in a pipe or `> poster.svg`, the report is printed to standard error. An unfinished match has no poster, so its report always goes to standard output.
 - `--sum`, `--cards` and `--moves` take only the digits 0 to 9 and the one slash, with no spaces or signs. The opening and the divisor are written with just two digits each.
-- A name's 24 characters are counted as a reader sees them, so a letter and its accent are one. Any kind of Unicode space counts as a space, and spaces around a name are kept, so `"madame "` is a pupil.
+- A name's 24 characters are counted as a reader sees them, so a letter and its accent are one. Any kind of Unicode space counts as a space, and spaces around a pupil's name are kept.
+- Inside a billed name, the spaces and hyphens have to be as billed, so `"Madame Two Moves Ahead"` is a pupil.
 - What can't be shown as typed is refused like a control character: a line or paragraph separator, a mark that changes the direction of text, U+FFFE, U+FFFF, and bytes that aren't UTF-8.
 - A near miss doesn't depend on who the Monitor is. A trap is deadly even if a pupil then passes up the catch.
 - A slip's line comes up with its turn's caption, and stays until the next card is down, as a near miss's does. A tournament shows no slips.

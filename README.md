@@ -26,7 +26,7 @@ The first four options go together, and don't mix with `--seed`, `--deals`, `--h
 
 - `--sum` is the opening and the divisor. The divisor is from 11 to 98. The opening has two digits, is larger, and isn't a multiple of it.
 - `--cards` is the Escapist's hand and the Monitor's: equally many digits, 3 to 8 each, in any order and with any repeats.
-- `--escapist` and `--monitor` are each `hoarder`, `coward`, `madame`, `daredevil`, `strongman` or `parrot`, in capitals or not, or else a pupil's name. A name has 1 to 24 characters, not all spaces, and no control characters.
+- `--escapist` and `--monitor` are each `hoarder`, `coward`, `madame`, `daredevil`, `strongman` or `parrot`, or that act's billed name from the table below, such as `"The Coward"`. Capitals, and spaces at either end, make no difference to these twelve. Any other name, such as `"The Cowards"`, is a pupil's, and is kept as typed. It has 1 to 24 characters, not all spaces, and no control characters.
 - `--moves` lists only the pupils' cards, in the order played. A pupil may bring down any card in their hand.
 
 If the moves run out, it prints the match so far and saves no poster. Add the next card to `--moves`, and run it again:

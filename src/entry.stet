@@ -44,11 +44,17 @@ pub fn deal(sum: Str, cards: Str) -> Deal {
 pub fn moves(typed: Str) -> List<Digit> { digits(typed) else fail Mistake.moves_form }
 
 pub fn player(name: Str) -> Player {
-  if Act.from_name(name.lower_ascii()) is some(act) { return :act(act) }
   if name.char_list().any(char => is_unprintable(char)) { fail Mistake.unprintable_name }
+  if act_called(unicode.trim(name)) is some(act) { return :act(act) }
   if unicode.trim(name).is_empty() { fail Mistake.blank_name }
   if unicode.grapheme_count(name) > longest_name { fail Mistake.long_name }
   :pupil(name)
+}
+
+fn act_called(name: Str) -> Act? {
+  Act.all.first_where(
+    act => name.equals_no_case_ascii(act.name) or name.equals_no_case_ascii(act.title)
+  )
 }
 
 // An SVG file can't hold U+FFFE or U+FFFF.

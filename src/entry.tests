@@ -91,7 +91,7 @@ test "one letter more or less makes a pupil, as typed" {
 }
 
 test "anything else is a pupil, as typed" {
-  name = each("x", "Tom & Zoë", "The Coward", "madame ", " a  b ", "-7", "👩‍🏫")
+  name = each("x", "Tom & Zoë", "The  Coward", "The Madame", " a  b ", "-7", "👩‍🏫")
   expect player(name) == :pupil(name)
 }
 
@@ -114,5 +114,5 @@ test "a name has to be one that can be shown" {
     "\u{200f}",
     "\u{ffff}",
   )
-  expect player("A{odd}da") fails :unprintable_name
+  expect player(each("A{odd}da", "madame{odd}")) fails :unprintable_name
 }

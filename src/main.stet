@@ -14,8 +14,9 @@ import ./tournament { DealCount, Program }
 // Runs a tournament of long division chases, prints the standings and the tightest match, and saves
 // them as an animated SVG poster. With --sum, --cards, --escapist and --monitor, it plays a single
 // match instead, and shows each slip that threw away a win. A player is hoarder, coward, madame,
-// daredevil, strongman, parrot, or a pupil's name. If a pupil's moves run out, it says who is to
-// play, and saves no poster.
+// daredevil, strongman or parrot, or that act's billed name, such as "The Coward", in capitals or
+// not and with any spaces around it. Any other name is a pupil's. If a pupil's moves run out, it
+// says who is to play, and saves no poster.
 data Options {
   seed: Int?,                   // chooses the deals (1 by default)
   deals: DealCount?,            // how many deals each pair plays from both sides (40 by default)
