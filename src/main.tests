@@ -154,3 +154,49 @@ test "a refusal says what's wrong, and leaves the poster alone" with scenarios {
     expect read_file("poster.svg") == "last week's"
   })
 }
+
+test "a second --moves doesn't throw away the first" with scenarios {
+  with_tool(() => {
+    write_file("poster.svg", "last week's")
+    refused =
+      run_command("--sum 50/13 --cards 147/035 --escapist Al --monitor madame --moves 4 --moves 7")
+    expect refused.exit_code == 2 and refused.stdout == ""
+    expect refused.stderr.contains("--moves was given twice")
+    expect read_file("poster.svg") == "last week's"
+  })
+}
+
+// Each of these is a whole command that saves a poster, as an option's names and its value.
+const full_commands: List<List<(List<Text>, Text)>> = [
+  [
+    (["--seed"], "2"),
+    (["--deals"], "1"),
+    (["--hand"], "4"),
+    (["--divisor"], "12"),
+    (["-o", "--out"], "poster.svg"),
+  ],
+  [
+    (["--sum"], "50/13"),
+    (["--cards"], "147/035"),
+    (["--escapist"], "Al"),
+    (["--monitor"], "madame"),
+    (["--moves"], "7"),
+  ],
+]
+
+test "any option that's given twice is refused by name, even with the same value" with scenarios {
+  command = full_commands[each(0..full_commands.size)]
+  (names, value) = command[each(0..command.size)]
+  (first, second) = (names[each(0..names.size)], names[each(0..names.size)])
+  others = command.filter(option => option.0 != names).map(option => "{option.0[0]} {option.1}")
+  once = "{first} {value} {others.join(" ")}"
+  again = if second == "-o" { each("-o ", "-o") } else { "{second}{each(" ", "=")}" }
+  with_tool(() => {
+    expect run_command(once).exit_code == 0
+    write_file("poster.svg", "last week's")
+    refused = run_command("{once} {again}{value}")
+    expect refused.exit_code == 2 and refused.stdout == ""
+    expect names.any(name => refused.stderr.contains("{name} was given twice"))
+    expect read_file("poster.svg") == "last week's"
+  })
+}
