@@ -8,7 +8,7 @@ The command runs a tournament, prints the standings and the tightest match with 
     tmp/main                                           # saves poster.svg
     tmp/main --seed 6 --deals 100 --hand 5 -o show.svg
 
-`--seed` chooses the deals (1 by default), `--deals` is how many each pair plays from both sides (40), and `--hand` is how many cards each player holds (3 to 8, and 6 by default).
+`--seed` chooses the deals (1 by default), `--deals` is how many each pair plays from both sides (40), and `--hand` is how many cards each player holds (3 to 8, and 6 by default). An option that's given twice is refused, even with the same value, and `-o` and `--out` are one option.
 
 Each deal draws its own divisor. To practise just one, from 11 to 19, add `--divisor`:
 
@@ -29,7 +29,7 @@ The first four options go together, and don't mix with `--seed`, `--deals`, `--h
 - `--escapist` and `--monitor` are each `hoarder`, `coward`, `madame`, `daredevil`, `strongman` or `parrot`, or that act's billed name from the table below, such as `"The Coward"`. Capitals, and spaces at either end, make no difference to these twelve. Any other name, such as `"The Cowards"`, is a pupil's, and is kept as typed. It has 1 to 24 characters, not all spaces, and no control characters.
 - `--moves` lists only the pupils' cards, in the order played. A pupil may bring down any card in their hand.
 
-If the moves run out, it prints the match so far and saves no poster. Add the next card to `--moves`, and run it again:
+If the moves run out, it prints the match so far and saves no poster. Add the next card to the same `--moves`, so that `4` becomes `47`, and run it again:
 
     The Class to play, from 1 7 9. The 1 is fatal. The Escapist holds it.
 

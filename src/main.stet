@@ -16,7 +16,7 @@ import ./tournament { DealCount, Program }
 // match instead, and shows each slip that threw away a win. A player is hoarder, coward, madame,
 // daredevil, strongman or parrot, or that act's billed name, such as "The Coward", in capitals or
 // not and with any spaces around it. Any other name is a pupil's. If a pupil's moves run out, it
-// says who is to play, and saves no poster.
+// says who is to play, and saves no poster. No option may be given twice.
 data Options {
   seed: Int?,                   // chooses the deals (1 by default)
   deals: DealCount?,            // how many deals each pair plays from both sides (40 by default)
@@ -40,7 +40,10 @@ Options is cli.Cli {
 }
 
 fn main() -> u8 {
-  options = cli.read<Options>("remainder-escape") catch e { return cli.report(e) }
+  options = cli.read<Options>("remainder-escape", reject_repeats: true) catch e {
+    return cli.report(e)
+  }
+
   single = options.single_match() catch e {
     return refuse(match e {
       Mismatch(mismatch) => mismatch.message

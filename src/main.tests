@@ -125,11 +125,14 @@ test "a refusal says what's wrong, and leaves the poster alone" with scenarios {
       "at turn 3, The Class can't bring down the 4 from a hand of 1 7 9",
     ),
     ("{class_match} --moves 19", "the match ended at turn 2, with 9 left over"),
-    ("{class_match} --escapist coward --moves 4", "4 left over"),
+    ("--sum 50/13 --cards 1479/0358 --escapist coward --monitor madame --moves 4", "4 left over"),
     ("{class_match} --moves x", "--moves has to be digits"),
-    ("{class_match} --sum 52/13", "isn't a multiple of the divisor"),
-    ("{class_match} --cards 147/0358", "equally many digits"),
-    ("{class_match} --monitor ''", "name can't be empty"),
+    (
+      "--sum 52/13 --cards 1479/0358 --escapist Ada --monitor madame",
+      "isn't a multiple of the divisor",
+    ),
+    ("--sum 50/13 --cards 147/0358 --escapist Ada --monitor madame", "equally many digits"),
+    ("--sum 50/13 --cards 1479/0358 --escapist Ada --monitor ''", "name can't be empty"),
     ("{class_match} --seed 1", "don't mix"),
     ("{class_match} --deals 40", "don't mix"),
     ("{class_match} --hand 4", "don't mix"),
@@ -140,6 +143,9 @@ test "a refusal says what's wrong, and leaves the poster alone" with scenarios {
     ),
     ("{class_match} --seed 1 --divisor 13", "don't mix with --divisor"),
     ("--divisor 13 --moves ''", "don't mix with --divisor"),
+    ("--seed 2 --deals 1 --seed 2", "--seed was given twice"),
+    ("{class_match} --moves '' --moves 7", "--moves was given twice"),
+    ("{class_match} --escapist coward", "--escapist was given twice"),
     ("--moves ''", "needs all of"),
     ("--sum 50/13", "needs all of"),
     ("--cards 147/035", "needs all of"),
