@@ -15,15 +15,12 @@ class Tab:
         self.chromium, self.unread, self.calls, self.session = chromium, b"", 0, {}
         target = self.call("Target.createTarget", url="about:blank")
         self.session = self.call("Target.attachToTarget", flatten=True, **target)
-        self.call("Page.enable")
 
-    def send(self, method, **params):
+    def call(self, method, **params):
         self.calls += 1
         message = {"id": self.calls, "method": method, "params": params, **self.session}
         self.chromium.stdin.write(json.dumps(message).encode() + b"\0")
         self.chromium.stdin.flush()
-
-    def wait_for(self, key, value):
         while True:
             while b"\0" not in self.unread:
                 more = self.chromium.stdout.read1()
@@ -32,16 +29,14 @@ class Tab:
             text, self.unread = self.unread.split(b"\0", 1)
             message = json.loads(text)
             assert "error" not in message, message
-            if message.get(key) == value:
-                return message
-
-    def call(self, method, **params):
-        self.send(method, **params)
-        return self.wait_for("id", self.calls)["result"]
+            if message.get("id") == self.calls:
+                return message["result"]
 
     def open(self, path):
-        self.send("Page.navigate", url=Path(path).resolve().as_uri())
-        self.wait_for("method", "Page.loadEventFired")
+        url = Path(path).resolve().as_uri()
+        self.call("Page.navigate", url=url)
+        self.evaluate("document.readyState == 'complete' || new Promise(done => addEventListener('load', () => done()))")
+        assert self.evaluate("location.href") == url
 
     def evaluate(self, script):
         answer = self.call("Runtime.evaluate", expression=script, returnByValue=True, awaitPromise=True)
@@ -70,6 +65,9 @@ def open_tab():
         sys.exit(0)
     with tempfile.TemporaryDirectory(ignore_cleanup_errors=True) as profile:
         flags = ["--headless", "--remote-debugging-pipe", "--disable-background-networking", f"--user-data-dir={profile}"]
+
+        # Repainting just what has moved leaves a few pixels that depend on the frames before.
+        flags.append("--disable-partial-raster")
         if os.environ.get("STET_NO_BROWSER_SANDBOX"):
             flags.append("--no-sandbox")
 
