@@ -23,6 +23,7 @@ Is it right that `--divisor` sometimes changes an opening? The ticket asks for t
 17. With `--divisor`, every match of the tournament divides by that number, and each deal has the hands that it has without the option. It has the same opening too, unless that would break rule 16.
 18. An act's short or billed name always means that act, in capitals or not, and with any spaces at either end.
 19. No option is silently replaced by a later one. One that's given twice is refused by name, even with the same value, and `-o` and `--out` are one option.
+20. A poster on paper shows its finale on one page, whenever it was printed, just as a viewer that can't animate shows it.
 
 ## Other rules that a user would notice
 - A tournament's deal has a divisor from 11 to 19, drawn or chosen, and two hands from a deck with three of each digit.

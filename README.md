@@ -17,6 +17,9 @@ Each deal draws its own divisor. To practise just one, from 11 to 19, add `--div
 
 Every deal keeps its hands. It keeps its opening too, unless that's a multiple of your divisor or is smaller. Then the opening moves to the nearest one that works, so 84 ÷ 12 becomes 85 ÷ 12, and 14 ÷ 19 becomes 20 ÷ 19. With several deals, another divisor may feature a match from another deal.
 
+## Printing the poster
+Open the poster's own file in a browser, and print it from there (Ctrl+P) at any moment of the replay. The paper gets the finale on one page: the whole working, the verdict, and every star and slip's mark. Upright paper suits it best. This was tried in Chromium 156, by printing to PDF on A4, A3 and Letter, and in no other browser.
+
 ## A single match
 Put your pupils' game on a poster, or let them take on an act:
 

@@ -1,6 +1,7 @@
 // Animation by SMIL, with times in milliseconds. Every animation lasts for the whole reel and then
 // repeats, so they all stay in step. Each element's own attributes are those of the last frame, so
-// a viewer that can't animate shows the finished sum.
+// a viewer that can't animate shows the finished sum. No style can switch an animation off, so the
+// element has its last frame again as --still, and art/style.svg holds it there on paper.
 import markup
 import ./lettering { Point }
 
@@ -23,7 +24,7 @@ pub fn trembling(content: Html) -> Html {
   shiver: Html = """
     <animateTransform attributeName="transform" type="rotate" values="0;-5;4;-3;5;0" dur="0.36s" repeatCount="indefinite"/>
     """
-  "<g>{shiver}{content}</g>"
+  "<g class='rocking'>{shiver}{content}</g>"
 }
 
 pub fn Reel.show_from(self, start: Int, content: Html) -> Html {
@@ -37,7 +38,8 @@ pub fn Reel.show_between(self, start: Int, end: Int, content: Html) -> Html {
   if start > 0 { keys.push(Key { time: 0, values: [0] }) }
   keys.push(Key { time: start, values: [1] })
   if end < @length { keys.push(Key { time: end, values: [0] }) }
-  "<g opacity='{keys[keys.size - 1].values[0]}'>{@animation(none, keys)}{content}</g>"
+  last = keys[keys.size - 1].values[0]
+  "<g opacity='{last}' class='switched' style='--still:{last}'>{@animation(none, keys)}{content}</g>"
 }
 
 // The content holds still before the first key and after the last.
@@ -48,10 +50,27 @@ pub fn Reel.animate(self, transform: Transform, keys: [Key], content: Html) -> H
   var all: List<Key> = [Key { ..keys[0], time: 0 }]
   all.extend(keys)
   all.push(Key { ..last, time: @length })
-  "<g transform='{transform.name}({last.text()})'>{@animation(transform, all)}{content}</g>"
+  last.resting(transform, "{@animation(transform, all)}{content}")
 }
 
 fn Key.text(self) -> Text { @values.map(value => "{value}").join(" ") }
+
+// A group with this transform, both as SVG writes it and as CSS does.
+fn Key.resting(self, transform: Transform, content: Html) -> Html {
+  svg = "{transform.name}({@text()})"
+  match (transform, @values) {
+    (:translate, [x, y]) =>
+      "<g transform='{svg}' class='moved' style='--still:translate({x}px,{y}px)'>{content}</g>"
+    (:scale, [factor]) =>
+      "<g transform='{svg}' class='moved' style='--still:scale({factor})'>{content}</g>"
+    (:scale, [across, down]) =>
+      "<g transform='{svg}' class='moved' style='--still:scale({across},{down})'>{content}</g>"
+    (:rotate, [degrees]) =>
+      "<g transform='{svg}' class='moved' style='--still:rotate({degrees}deg)'>{content}</g>"
+    (:rotate, [degrees, x, y]) => "<g transform='{svg}' class='moved' style='--still:translate({x}px,{y}px) rotate({degrees}deg) translate({-x}px,{-y}px)'>{content}</g>"
+    else => panic("a key has the wrong number of values for its transform")
+  }
+}
 
 // Animates a transform, or switches the opacity if there's none. An Html won't take data in an
 // animation's `values`, so this builds the tag as text. Only numbers and a case's name go into it.

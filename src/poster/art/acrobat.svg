@@ -2,7 +2,7 @@
 <g fill="none" stroke-linecap="round" stroke-linejoin="round">
   <path d="M-7 -22L-14 -12L-7 -4M7 -22L14 -12L8 -4" stroke="#fbefd0" stroke-width="7"/>
   <path d="M-6 -4h-9M8 -4h9" stroke="#e8483c" stroke-width="6"/>
-  <g stroke="#f4c39a" stroke-width="6">
+  <g stroke="#f4c39a" stroke-width="6" class="rocking">
     <animateTransform attributeName="transform" type="rotate" values="-11 0 -46;11 0 -46;-11 0 -46" dur="1.1s" repeatCount="indefinite"/>
     <path d="M-18 -48L-32 -50L-42 -61M18 -48L32 -50L42 -61"/>
   </g>

@@ -5,7 +5,7 @@
 <rect width="1200" height="1760" class="red"/>
 <g fill="none" stroke-width="13" stroke-linecap="round">
   <rect x="20" y="20" width="1160" height="1720" stroke="#8a4a1c" stroke-dasharray="0 40"/>
-  <rect x="20" y="20" width="1160" height="1720" stroke="#ffe9a3" stroke-dasharray="0 80">
+  <rect x="20" y="20" width="1160" height="1720" stroke="#ffe9a3" stroke-dasharray="0 80" class="blinking">
     <animate attributeName="stroke-dashoffset" values="0;40" calcMode="discrete" dur="1.4s" repeatCount="indefinite"/>
   </rect>
 </g>

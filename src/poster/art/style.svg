@@ -13,4 +13,12 @@
   .peg { fill: #c22a25; stroke: #f6bd3b; stroke-width: 2 }
   .rope { stroke: #e3b877; stroke-width: 4 }
   .twist { stroke: #96622c; stroke-width: 4; stroke-dasharray: 2 6 }
+
+  /* Paper gets the last frame. Only an important rule outranks an animation. */
+  @media print {
+    .switched { opacity: var(--still) !important }
+    .moved { transform: var(--still) !important }
+    .rocking { transform: none !important }
+    .blinking { stroke-dashoffset: 0 !important }
+  }
 </style>
