@@ -45,6 +45,15 @@ test "a chosen divisor ends the line at the foot of the poster" with scenarios {
   })
 }
 
+test "the foot of the poster says that an opening moved" with scenarios {
+  with_tool(() => {
+    expect run_command("--seed 1 --deals 1 --hand 4 --divisor 12").exit_code == 0
+    expect (read_file("poster.svg") else "").contains(
+      " 4 cards each, seed 1, divisor 12 (1 opening moved to suit it)<"
+    )
+  })
+}
+
 test "options that are out of range are refused" with scenarios {
   with_tool(() => {
     bad_divisors = ["10", "20", "-12", "12.5", "x", "''", ""].map(value => "--divisor {value}")
