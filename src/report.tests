@@ -1,5 +1,5 @@
 import ./acts { Act }
-import ./deals { Deal, HandSize }
+import ./deals { Deal, HandSize, TournamentDivisor }
 import ./division
 import ./tournament { Program, Score }
 
@@ -18,6 +18,44 @@ test "the standings put each figure under its heading" {
     2  The Parrot      3        1        2  Echoes the last digit, roughly
 
     """
+}
+
+type SomeDeals = Int where 1 <= it <= 12
+
+// The deals whose own opening is a multiple of the divisor, or is smaller.
+fn unsuitable_openings(program: Program, divisor: Int) -> Int {
+  List
+    .filled_by(program.deal_count, number => {
+      deals.deal(program.seed, number, program.hand_size).opening
+    })
+    .count(opening => opening % divisor == 0 or opening < divisor)
+}
+
+test "a tournament says just how many of its openings moved, and nothing if none did" (
+  seed: Int,
+  deal_count: SomeDeals,
+  hand_size: HandSize,
+  divisor: TournamentDivisor,
+) {
+  program = Program { seed, deal_count, hand_size }
+  plain = summary(tournament.run(program))
+  expect plain.ends_with(", seed {seed}")
+  moved: Text = match unsuitable_openings(program, divisor) {
+    0 => ""
+    1 => " (1 opening moved to suit it)"
+    count => " ({count} openings moved to suit it)"
+  }
+
+  expect summary(tournament.run(Program { ..program, divisor }))
+    == "{plain}, divisor {divisor}{moved}"
+}
+
+// test/run.sh plays these tournaments, and expects these counts.
+test "long tournaments have many openings to move" {
+  long = Program { seed: 1, deal_count: 2000, hand_size: 8 }
+  expect List.filled_by(9, index => unsuitable_openings(long, 11 + index))
+    == [201, 150, 141, 147, 138, 140, 144, 133, 170]
+  expect unsuitable_openings(Program { seed: 1, deal_count: 12_000, hand_size: 3 }, 19) == 1086
 }
 
 test "a replay, checked by hand" {

@@ -14,12 +14,16 @@ grep -q '^1,200 matches' first.txt
 "$PROGRAM" --deals 2000 --hand 8 > long.txt
 grep -q '^60,000 matches' long.txt
 
-# So many deals include openings that don't suit the chosen divisor.
-for divisor in 11 12 13 14 15 16 17 18 19; do
+# So many deals include openings that don't suit the chosen divisor. src/report.tests counts them.
+for pair in 11:201 12:150 13:141 14:147 15:138 16:140 17:144 18:133 19:170; do
+  divisor=${pair%:*} moved=${pair#*:}
   "$PROGRAM" --deals 2000 --hand 8 --divisor $divisor > long.txt
-  grep -q "^60,000 matches.*, divisor $divisor\$" long.txt
+  grep -q "^60,000 matches.*, divisor $divisor ($moved openings moved to suit it)\$" long.txt
   grep -q "^$divisor ) " long.txt
 done
+
+"$PROGRAM" --deals 12000 --hand 3 --divisor 19 > long.txt
+grep -q ', divisor 19 (1,086 openings moved to suit it)$' long.txt
 
 "$PROGRAM" --help | grep -q usage
 "$PROGRAM" --help | grep -q -e '--divisor N .*11 to 19'
