@@ -1,8 +1,5 @@
 # Notes
 
-## Open question
-Is it right that `--divisor` sometimes changes an opening? The ticket asks for the same opening as without the option, but that can break rule 16. 84 ÷ 12 comes out even before anyone has played, and 14 ÷ 19 is a sum that `--sum` refuses. For now rule 16 wins, on just those deals. The second kind could be played as dealt, if you don't mind a sum that starts by taking 0 away.
-
 ## Rules that must always hold
 1. Every replay is a correct long division that a teacher could check by hand.
 2. The players take turns, and each brings down only digits from their own hand, each card once.
@@ -24,6 +21,7 @@ Is it right that `--divisor` sometimes changes an opening? The ticket asks for t
 18. An act's short or billed name always means that act, in capitals or not, and with any spaces at either end.
 19. No option is silently replaced by a later one. One that's given twice is refused by name, even with the same value, and `-o` and `--out` are one option.
 20. A poster on paper shows its finale on one page, whenever it was printed, just as a viewer that can't animate shows it.
+21. A tournament says exactly how many of its openings moved, if any did, in the report and at the foot of the poster. Each such deal counts once, whether or not it's featured.
 
 ## Other rules that a user would notice
 - A tournament's deal has a divisor from 11 to 19, drawn or chosen, and two hands from a deck with three of each digit.

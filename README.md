@@ -15,7 +15,11 @@ Each deal draws its own divisor. To practise just one, from 11 to 19, add `--div
     tmp/main --seed 2 --deals 1 --hand 4               # 75 ÷ 11
     tmp/main --seed 2 --deals 1 --hand 4 --divisor 12  # 75 ÷ 12, with the same hands
 
-Every deal keeps its hands. It keeps its opening too, unless that's a multiple of your divisor or is smaller. Then the opening moves to the nearest one that works, so 84 ÷ 12 becomes 85 ÷ 12, and 14 ÷ 19 becomes 20 ÷ 19. With several deals, another divisor may feature a match from another deal.
+Every deal keeps its hands. It keeps its opening too, unless that's a multiple of your divisor or is smaller. Then the opening moves to the nearest one that works, so 84 ÷ 12 becomes 85 ÷ 12, and 14 ÷ 19 becomes 20 ÷ 19. The line that describes the tournament, in the report and at the foot of the poster, then counts the deals whose opening moved, featured or not:
+
+    30 matches: every pair, both sides, 1 deal of 4 cards each, seed 1, divisor 12 (1 opening moved to suit it)
+
+With several deals, another divisor may feature a match from another deal.
 
 ## Printing the poster
 Open the poster's own file in a browser, and print it from there (Ctrl+P) at any moment of the replay. The paper gets the finale on one page: the whole working, the verdict, and every star and slip's mark. Upright paper suits it best. This was tried in Chromium 156, by printing to PDF on A4, A3 and Letter, and in no other browser.
@@ -80,6 +84,7 @@ These hold for every tournament and every single match, so long as the command f
 **A tournament**
 - Each pair of acts plays each deal once from each side, and no other match is counted.
 - With `--divisor`, every match divides by that number, and each deal has the hands that it has without the option. It has the same opening if that's larger than the divisor and isn't a multiple of it, and otherwise the nearest one that works. Without the option, each deal is just as the seed dealt it.
+- A deal counts as having its opening moved exactly when a divisor was chosen, and the opening that was dealt is a multiple of it or is smaller. Adding those deals up is only tested.
 - An act's escapes and catches are just the matches that it won on each side, and every match is counted once. Adding the two to make its Wins figure is only tested.
 - The standings list each act once, in order of wins. Its place is one more than the number of acts with more wins.
 - The featured match is one of those played, and none had more near misses. Ties go to the most cards dodged, then the most turns, then the earliest.

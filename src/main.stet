@@ -22,7 +22,7 @@ data Options {
   seed: Int?,                   // chooses the deals (1 by default)
   deals: DealCount?,            // how many deals each pair plays from both sides (40 by default)
   hand: HandSize?,              // how many cards each player holds, 6 by default
-  divisor: TournamentDivisor?,  // one divisor for every deal of the tournament
+  divisor: TournamentDivisor?,  // one divisor for every deal, saying how many openings it moved
   sum: Text?,                   // a single match's opening and divisor, such as 50/13
   cards: Text?,                 // the Escapist's hand and the Monitor's, such as 1479/0358
   escapist: cli.AnyText?,       // who plays the Escapist

@@ -24,8 +24,10 @@ pub fn summary(results: Results) -> Text {
   program = results.program
   deals = program.deal_count.with_noun("deal", "deals")
   divisor: Text = if program.divisor is some(chosen) { ", divisor {chosen}" } else { "" }
+  moved = program.moved_openings()
+  notice: Text = if moved == 0 { "" } else { " ({moved.with_noun("opening")} moved to suit it)" }
   "{results.match_count.with_commas()} matches: every pair, both sides, {deals} "
-    + "of {program.hand_size} cards each, seed {program.seed}{divisor}"
+    + "of {program.hand_size} cards each, seed {program.seed}{divisor}{notice}"
 }
 
 fn standings(results: Results) -> Text {

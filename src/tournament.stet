@@ -180,6 +180,27 @@ fn Program.deal(self, number: Int) -> Deal {
   if @divisor is some(chosen) { dealt.with_divisor(chosen) } else { dealt }
 }
 
+// How many deals are played with another opening than the one that the seed dealt.
+pub fn Program.moved_openings(self) -> Int {
+  var moved = 0
+  for number in 0..@deal_count {
+    if @moves_opening(number) { moved += 1 }
+  }
+
+  moved
+}
+
+fn Program.moves_opening(self, number: Int) -> Bool {
+  // Only a chosen divisor moves an opening, and just one that's a multiple of it or is smaller.
+  claim if @divisor is none { not result }
+  claim if @divisor is some(chosen) {
+    dealt = deals.deal(@seed, number, @hand_size).opening
+    result == (dealt % chosen == 0 or dealt < chosen)
+  }
+
+  @divisor is not none and @deal(number).opening != deals.deal(@seed, number, @hand_size).opening
+}
+
 pub data Standing { place: Int, score: Score }
 
 // The acts with the most wins come first. Acts that are level share a place.

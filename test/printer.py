@@ -87,9 +87,21 @@ def check_that_the_screen_still_plays(tab):
         assert tab.call("Page.captureScreenshot") != plain
 
 
+def check_that_a_long_foot_line_fits(tab):
+    _, printed = make_poster("--seed", -(2**63), "--deals", 1000, "--hand", 3, "--divisor", 19)
+    tab.open("poster.svg")
+    words, left, right = tab.evaluate("""{
+        const line = [...document.querySelectorAll('text')].at(-1), box = line.getBBox();
+        [line.textContent, box.x, box.x + box.width]
+    }""")
+    assert words == printed.splitlines()[1] and words.endswith(" openings moved to suit it)")
+    assert 60 <= left and right <= 1140, "it's too near the frame"
+
+
 rng = random.Random(1)
 with open_tab() as tab:
     for options, paper in JOBS:
         print_throughout_the_replay(tab, rng, options, paper)
     print_the_default_poster_as_it_opens(tab)
     check_that_the_screen_still_plays(tab)
+    check_that_a_long_foot_line_fits(tab)
