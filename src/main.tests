@@ -142,6 +142,10 @@ test "a refusal says what's wrong, and leaves the poster alone" with scenarios {
     ),
     ("--sum 50/13 --cards 147/0358 --escapist Ada --monitor madame", "equally many digits"),
     ("--sum 50/13 --cards 1479/0358 --escapist Ada --monitor ''", "name can't be empty"),
+    (
+      "--sum 50/13 --cards 147/035 --escapist Al --monitor '\u{200b}' --moves 4075",
+      "name can't be empty",
+    ),
     ("{class_match} --seed 1", "don't mix"),
     ("{class_match} --deals 40", "don't mix"),
     ("{class_match} --hand 4", "don't mix"),
