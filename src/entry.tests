@@ -116,3 +116,38 @@ test "a name has to be one that can be shown" {
   )
   expect player(each("A{odd}da", "madame{odd}")) fails :unprintable_name
 }
+
+// Whether Unicode's category says that this character takes no room, or leaves its room empty.
+fn shows_nothing_alone(char: Char) -> Bool {
+  unicode.category(char) is :space_separator | :format | :nonspacing_mark | :enclosing_mark
+}
+
+test "no space, format character or bare accent is a name, and each may be part of one" {
+  for code in 0..=0x10ffff {
+    char = Char.of(u32(code)) else continue
+    if not shows_nothing_alone(char) or is_unprintable(char) { continue }
+    expect player("{char}") fails :blank_name
+    expect player(" {char}\u{200b}{char}\u{3000}") fails :blank_name
+    expect player("{char}A{char}") == :pupil("{char}A{char}")
+  }
+}
+
+test "any other character is a name, apart from the pieces that fill out a Korean syllable" {
+  for code in 0..=0x10ffff {
+    char = Char.of(u32(code)) else continue
+    if not unicode.is_printable(char) or shows_nothing_alone(char) { continue }
+    if char is '\u{115f}'..='\u{11ff}' | '\u{d7b0}'..='\u{d7ff}' | '\u{3164}' | '\u{ffa0}' {
+      expect player("{char}") fails :blank_name
+    } else {
+      expect player("{char}") == :pupil("{char}")
+    }
+  }
+}
+
+test "characters of no width are refused however many there are, and kept among visible ones" {
+  expect player(
+    each("\u{200b}", "\u{200d}", "\u{2060}", "\u{feff}").repeat(each(1, 30))
+  ) fails :blank_name
+  name = each("علی\u{200c}رضا", "👩\u{200d}🏫", "❤\u{fe0f}", "\u{feff}Al", "madame\u{200b}")
+  expect player(name) == :pupil(name)
+}
