@@ -39,7 +39,8 @@
 - If the poster goes where standard output does, as with `-o /dev/stdout` in a pipe or `> poster.svg`, the report is printed to standard error. An unfinished match has no poster, so its report always goes to standard output.
 - `--sum`, `--cards` and `--moves` take only the digits 0 to 9 and the one slash, with no spaces or signs. The opening and the divisor are written with just two digits each.
 - A name's 24 characters are counted as a reader sees them, so a letter and its accent are one. Any kind of Unicode space counts as a space, and spaces around a pupil's name are kept.
-- Inside a billed name, the spaces and hyphens have to be as billed, so `"Madame Two Moves Ahead"` is a pupil.
+- Inside a billed name, the spaces and hyphens have to be as billed, so `"Madame Two Moves Ahead"` is a pupil. So is an act's name with a character of no width in it or beside it.
+- The characters of no width, which can't make a name by themselves, include a bare accent, a soft hyphen, a variation selector, and the fillers, vowels and endings that only join into a Korean syllable.
 - What can't be shown as typed is refused like a control character: a line or paragraph separator, a mark that changes the direction of text, U+FFFE, U+FFFF, and bytes that aren't UTF-8.
 - A near miss doesn't depend on who the Monitor is. A trap is deadly even if a pupil then passes up the catch.
 - A slip's line comes up with its turn's caption, and stays until the next card is down, as a near miss's does. A tournament shows no slips.

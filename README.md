@@ -33,7 +33,7 @@ The first four options go together, and don't mix with `--seed`, `--deals`, `--h
 
 - `--sum` is the opening and the divisor. The divisor is from 11 to 98. The opening has two digits, is larger, and isn't a multiple of it.
 - `--cards` is the Escapist's hand and the Monitor's: equally many digits, 3 to 8 each, in any order and with any repeats.
-- `--escapist` and `--monitor` are each `hoarder`, `coward`, `madame`, `daredevil`, `strongman` or `parrot`, or that act's billed name from the table below, such as `"The Coward"`. Capitals, and spaces at either end, make no difference to these twelve. Any other name, such as `"The Cowards"`, is a pupil's, and is kept as typed. It has 1 to 24 characters, not all spaces, and no control characters.
+- `--escapist` and `--monitor` are each `hoarder`, `coward`, `madame`, `daredevil`, `strongman` or `parrot`, or that act's billed name from the table below, such as `"The Coward"`. Capitals, and spaces at either end, make no difference to these twelve. Any other name, such as `"The Cowards"`, is a pupil's, and is kept as typed. It has 1 to 24 characters, and no control characters. It can't be just spaces and characters of no width, such as U+200B, though those are allowed among visible ones.
 - `--moves` lists only the pupils' cards, in the order played. A pupil may bring down any card in their hand.
 
 If the moves run out, it prints the match so far and saves no poster. Add the next card to the same `--moves`, so that `4` becomes `47`, and run it again:
@@ -43,6 +43,11 @@ If the moves run out, it prints the match so far and saves no poster. Add the ne
 A card *wins* if its player can then force a win, whatever the opponent does. A *slip* is a turn on which a pupil or an act held a winning card and brought down one that wasn't. The report and the poster name the digits that would have won, and the poster hangs a red tag with a cross on that rope. A finished match ends with the inquest, which says who wins the deal with best play, and that the last slip decided the match.
 
 A card that the pupil doesn't hold, moves that are left over after the end, or any other mistake is refused with exit code 2, and any poster is left alone.
+
+Names have three limits:
+- A rare sign may look blank, as an empty Braille cell does, or overrun its room on the poster, as a long run of ‱ does.
+- Many joined emoji, such as families, make a name tiny on the poster.
+- A right-to-left name may turn its row of the report's cast around. The cards are still the right ones.
 
 ## The acts
 As the Monitor, every act plays the fatal digit if it can. As the Escapist, none does unless it must. Otherwise:

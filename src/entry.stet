@@ -16,7 +16,7 @@ pub table Mistake   | message: LogLine {
   uneven_hands      | "--cards needs equally many digits in each hand"
   hand_size         | "--cards needs 3 to 8 digits in each hand"
   moves_form        | "--moves has to be digits with nothing between them, such as 497"
-  blank_name        | "a pupil's name can't be empty or all spaces"
+  blank_name        | "a pupil's name can't be empty or all spaces, or just characters of no width"
   long_name         | "a pupil's name can't be longer than 24 characters"
   unprintable_name  | "a pupil's name can't have control characters, or others that can't be shown"
 }
@@ -46,7 +46,7 @@ pub fn moves(typed: Str) -> List<Digit> { digits(typed) else fail Mistake.moves_
 pub fn player(name: Str) -> Player {
   if name.char_list().any(char => is_unprintable(char)) { fail Mistake.unprintable_name }
   if act_called(unicode.trim(name)) is some(act) { return :act(act) }
-  if unicode.trim(name).is_empty() { fail Mistake.blank_name }
+  if name.char_list().all(char => is_blank(char)) { fail Mistake.blank_name }
   if unicode.grapheme_count(name) > longest_name { fail Mistake.long_name }
   :pupil(name)
 }
@@ -55,6 +55,11 @@ fn act_called(name: Str) -> Act? {
   Act.all.first_where(
     act => name.equals_no_case_ascii(act.name) or name.equals_no_case_ascii(act.title)
   )
+}
+
+// A soft hyphen or a Korean filler has a width in a terminal, but a poster draws nothing for it.
+fn is_blank(char: Char) -> Bool {
+  char.is_space() or unicode.char_width(char) == 0 or unicode.is_default_ignorable(char)
 }
 
 // An SVG file can't hold U+FFFE or U+FFFF.

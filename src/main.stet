@@ -15,9 +15,10 @@ import ./tournament { DealCount, Program }
 // them as an animated SVG poster. With --sum, --cards, --escapist and --monitor, it plays a single
 // match instead, and shows each slip that threw away a win. A player is hoarder, coward, madame,
 // daredevil, strongman or parrot, or that act's billed name, such as "The Coward", in capitals or
-// not and with any spaces around it. Any other name is a pupil's. If a pupil's moves run out, it
-// says who is to play, and saves no poster. No option may be given twice. Open the poster in a
-// browser to watch it, and print it from there at any moment to get the finished sum.
+// not and with any spaces around it. Any other name is a pupil's, and needs a visible character. If
+// a pupil's moves run out, it says who is to play, and saves no poster. No option may be given
+// twice. Open the poster in a browser to watch it, and print it from there at any moment to get the
+// finished sum.
 data Options {
   seed: Int?,                   // chooses the deals (1 by default)
   deals: DealCount?,            // how many deals each pair plays from both sides (40 by default)
