@@ -35,6 +35,7 @@
 - A step that the divisor doesn't go into is written out in full, with 0 taken away.
 - At the finale, each star is on the rope of its own turn, wholly clear of both performers and the net. No star or performer at rest covers a figure of the working, though a digit may pass behind a star as it falls into place.
 - A viewer that can't animate shows the finished sum, with all of its stars.
+- Rule 20 is for the poster's own file, or an `<object>` in a web page. Inside an `<img>`, the poster can't tell that it's being printed.
 - The poster replaces any file of that name. If it can't be saved, nothing is printed but the error, and the exit code is 1. A bad option exits with 2.
 - If the poster goes where standard output does, as with `-o /dev/stdout` in a pipe or `> poster.svg`, the report is printed to standard error. An unfinished match has no poster, so its report always goes to standard output.
 - `--sum`, `--cards` and `--moves` take only the digits 0 to 9 and the one slash, with no spaces or signs. The opening and the divisor are written with just two digits each.

@@ -12,18 +12,18 @@ import ./report
 import ./tournament { DealCount, Program }
 
 // Runs a tournament of long division chases, prints the standings and the tightest match, and saves
-// them as an animated SVG poster. With --sum, --cards, --escapist and --monitor, it plays a single
-// match instead, and shows each slip that threw away a win. A player is hoarder, coward, madame,
-// daredevil, strongman or parrot, or that act's billed name, such as "The Coward", in capitals or
-// not and with any spaces around it. Any other name is a pupil's, and needs a visible character. If
-// a pupil's moves run out, it says who is to play, and saves no poster. No option may be given
-// twice. Open the poster in a browser to watch it, and print it from there at any moment to get the
-// finished sum.
+// them as an animated SVG poster. Both say how many openings moved to suit --divisor, if any did.
+// With --sum, --cards, --escapist and --monitor, it plays a single match instead, and shows each
+// slip that threw away a win. A player is hoarder, coward, madame, daredevil, strongman or parrot,
+// or that act's billed name, such as "The Coward", in capitals or not and with any spaces around
+// it. Any other name is a pupil's, and needs a visible character. If a pupil's moves run out, it
+// says who is to play, and saves no poster. No option may be given twice. Open the poster in a
+// browser to watch it, and print it from there at any moment to get the finished sum.
 data Options {
   seed: Int?,                   // chooses the deals (1 by default)
   deals: DealCount?,            // how many deals each pair plays from both sides (40 by default)
   hand: HandSize?,              // how many cards each player holds, 6 by default
-  divisor: TournamentDivisor?,  // one divisor for every deal, saying how many openings it moved
+  divisor: TournamentDivisor?,  // one divisor for every deal of the tournament
   sum: Text?,                   // a single match's opening and divisor, such as 50/13
   cards: Text?,                 // the Escapist's hand and the Monitor's, such as 1479/0358
   escapist: cli.AnyText?,       // who plays the Escapist
