@@ -5,8 +5,11 @@ import re
 from functools import lru_cache
 
 import teacher
-from teacher import ROLES, SETTLED, box_around, check_that_they_are_apart, corners, group, make_poster, words
-from viewer import SVG, look, texts
+from boxes import check_that_they_are_apart, figure_boxes, hand_boxes, mark_boxes, performer_boxes, star_boxes
+from program import make_poster
+from reading import SETTLED, STAR_GROWN, group, ropes_among, scenes, words
+from teacher import ROLES
+from viewer import look
 
 OTHER = {"escapist": "monitor", "monitor": "escapist"}
 NAMES = ["Tom & Zoë", "<Ben> 'B' \"9\"", "W" * 24, "The Class"]
@@ -52,45 +55,18 @@ def slipped(turns):
     return [number for number, turn in enumerate(turns, 1) if turn.missed_wins]
 
 
-def stage_marks(sights):
-    """The marks on the stage. The legend's is below it."""
-    return [sight for sight in sights if sight.element.get("class") == "red slip" and sight.y < 1350]
-
-
-def mark_box(poster, sight):
-    (scaled,) = [g for g in poster.iter(SVG + "g") if sight.element in list(g)]
-    _, (scale,) = teacher.transform(scaled, None)
-    x, y, width, height, line = (float(sight.element.get(key)) for key in ("x", "y", "width", "height", "stroke-width"))
-    box = (x - line / 2, y - line / 2, x + width + line / 2, y + height + line / 2)
-    return "mark", box_around(sight, [(across * scale, down * scale) for across, down in corners(box)])
-
-
-def hand_boxes(poster, moment):
-    """The cards, and the lettering over them as if it were all as wide as a W."""
-    boxes = []
-    for role in ROLES:
-        for sight in look(group(poster, role), moment):
-            if sight.element.get("class", "").startswith("card"):
-                x, y, width, height = (int(sight.element.get(key)) for key in ("x", "y", "width", "height"))
-                boxes.append(("card", box_around(sight, corners((x, y, x + width, y + height)))))
-        name = texts(group(poster, role), moment)[1].element
-        x, y, size = (int(name.get(key)) for key in ("x", "y", "font-size"))
-        boxes.append(("name", (x, y - size, x + 1.13 * size * len(name.text), y)))
-    return boxes
-
-
 def check_the_marks(poster, moment, turns):
     """Each slip so far has a mark on its rope, and nothing else is in that place."""
     sights = list(look(poster, moment))
-    ropes = [sight for sight in sights if sight.element.get("class") == "rope"]
-    marks = [mark_box(poster, sight) for sight in stage_marks(sights)]
+    ropes = ropes_among(sights)
+    marks = mark_boxes(poster, sights)
     assert len(marks) == len(slipped(turns))
     for (_, (left, top, right, bottom)), number in zip(marks, slipped(turns)):
         rope = ropes[number]
-        assert rope.x <= left and right <= rope.x + int(rope.element.get("d").split("H")[1])
+        assert rope.left <= left and right <= rope.right
         assert [other for other in ropes if top <= other.y <= bottom] == [rope]
-    others = teacher.figure_boxes(poster, moment) + teacher.star_boxes(poster, sights)
-    others += teacher.performer_boxes(poster, moment, sights) + hand_boxes(poster, moment)
+    others = figure_boxes(poster, moment) + star_boxes(poster, sights)
+    others += performer_boxes(poster, moment, sights) + hand_boxes(poster, moment)
     check_that_they_are_apart(others, marks, moment)
 
 
@@ -98,9 +74,9 @@ def mark_the_poster(poster, turns, divisor, whole, players, findings):
     assert teacher.mark_the_sum(poster) == (divisor, whole)
     teacher.mark_the_poster(poster, turns, divisor, whole, players)
     assert words(poster, "inquest", None) == findings and group(poster, "standings") is None
-    starts = teacher.scenes(poster)
+    starts = scenes(poster)
     for done, start in enumerate(starts):
-        check_the_marks(poster, start + teacher.STAR_GROWN, turns[:done])
+        check_the_marks(poster, start + STAR_GROWN, turns[:done])
     for moment in (None, *(starts[-1] + later for later in range(200, SETTLED + 1, 200))):
         check_the_marks(poster, moment, turns)
     for turn, end in zip(turns, starts[1:]):

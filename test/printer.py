@@ -5,7 +5,8 @@ import re
 from pathlib import Path
 
 from browser import open_tab
-from teacher import SETTLED, make_poster, scenes
+from program import make_poster
+from reading import SETTLED, scenes
 from viewer import duration, keys
 
 LETTER = {}

@@ -1,31 +1,17 @@
 #!/usr/bin/env python3
 """Reads posters from the built program as a teacher would, by where the figures are on the page."""
 import math
-import os
 import re
-import subprocess
 from collections import defaultdict
 from copy import deepcopy
-from xml.etree import ElementTree
 
-from viewer import SVG, appearances, duration, look, texts, transform
+from boxes import check_that_they_are_apart, figure_boxes, performer_boxes, star_boxes
+from program import make_poster
+from reading import SETTLED, STAR_GROWN, cards, find, gold_stars, group, ropes_among, scenes
+from reading import tagged_cards, trembling_digits, visible_texts, words
+from viewer import SVG, appearances, duration, look, texts
 
 ROLES = {"escapist": "Escapist", "monitor": "Hall Monitor"}
-
-# By this many milliseconds into the finale, everyone has stopped moving.
-SETTLED = 2000
-
-# A star grows from nothing as he lands, and is whole this many milliseconds later.
-STAR_GROWN = 500
-
-# Boxes (left, top, right, bottom) around a performer's feet, from src/poster/art.
-REACH = {"chest": (-48, -98, 48, 0), "pursuer": (-31, -110, 26, 0)}
-
-# The box around the Monitor's fist that holds the net, before it's tilted.
-NET = (-17, -63, 121, 8)
-
-# The box around a figure's baseline, in ems of the widest font in the style.
-FIGURE = (-0.35, -0.75, 0.35, 0)
 
 # A still viewer, such as librsvg, draws these elements and ignores the animations.
 PLAIN_ELEMENTS = set("svg title desc style defs clipPath pattern g use rect circle ellipse path text".split())
@@ -54,35 +40,6 @@ CASES |= {
     for hand_size in range(3, 9)
 }
 seen = set()
-
-
-def make_poster(*options):
-    command = [os.environ["PROGRAM"], *map(str, options)]
-    printed = subprocess.run(command, check=True, capture_output=True, encoding="utf-8").stdout
-    return ElementTree.parse("poster.svg").getroot(), printed
-
-
-def group(poster, name):
-    return poster.find(f".//*[@id='{name}']")
-
-
-def find(poster, name, sights):
-    """The first Sight of the group with this id, which says where it has been moved to."""
-    parts = set(group(poster, name).iter())
-    return next(sight for sight in sights if sight.element in parts)
-
-
-def visible_texts(element, moment):
-    return [sight.element for sight in texts(element, moment)]
-
-
-def words(poster, name, moment):
-    return [text.text for text in visible_texts(group(poster, name), moment)]
-
-
-def trembling_digits(poster, name, moment):
-    sights = texts(group(poster, name), moment)
-    return [int(sight.element.text) for sight in sights if sight.is_trembling]
 
 
 def mark_the_sum(poster, moment=None):
@@ -115,12 +72,6 @@ def mark_the_sum(poster, moment=None):
             expected.append((left, column))
     assert lines == expected, (lines, expected)
     return divisor, dividend[0]
-
-
-def cards(poster, role, moment):
-    """The digits that are face up in a hand. Those are printed in ink, and spent ones aren't."""
-    texts = visible_texts(group(poster, role), moment)
-    return [int(text.text) for text in texts if text.get("class") == "ink"]
 
 
 class Turn:
@@ -195,12 +146,6 @@ def check_the_spotlight(poster, moment, turn):
     seen.add(turn.holder() if turn.fatal else "no fatal digit")
 
 
-def tagged_cards(poster, role, moment, tag):
-    sights = texts(group(poster, role), moment)
-    card_at = {sight.x: int(sight.element.text) for sight in sights if sight.element.get("class") == "ink"}
-    return [card_at[sight.x] for sight in sights if sight.element.text == tag]
-
-
 def check_the_hands(poster, moment, turn):
     for role, hand in turn.hands.items():
         fatal = [card for card in hand if card in turn.fatal]
@@ -226,21 +171,16 @@ def watch_the_cards_fly(poster, turns):
         assert abs(card.x - int(figure.get("x"))) <= 2 and 0 < int(figure.get("y")) - card.y <= 20
 
 
-def gold_stars(sights):
-    return [s for s in sights if (s.element.get("href"), s.element.get("class")) == ("#star", "gold")]
-
-
 def check_the_ropes_and_stars(poster, moment, turns):
     """Each turn so far has a rope, and each near miss a star on that rope and one in the tally."""
     sights = list(look(poster, moment))
-    ropes = [sight for sight in sights if sight.element.get("class") == "rope"]
+    ropes = ropes_among(sights)
     assert len(ropes) == len(turns) + 1
-    assert all(upper.x <= lower.x and upper.y < lower.y for upper, lower in zip(ropes, ropes[1:]))
+    assert all(upper.left <= lower.left and upper.y < lower.y for upper, lower in zip(ropes, ropes[1:]))
 
     def rope_under(sight):
         for step, rope in enumerate(ropes):
-            length = int(rope.element.get("d").split("H")[1])
-            if sight.y == rope.y and rope.x <= sight.x <= rope.x + length:
+            if sight.y == rope.y and rope.left <= sight.x <= rope.right:
                 return step
         return None
 
@@ -259,51 +199,6 @@ def check_the_ropes_and_stars(poster, moment, turns):
             behind = rope_under(find(poster, "pursuer", sights))
             assert behind in (len(turns) - 1, len(turns) - 2) or (behind is None and len(turns) < 2)
         assert sum(sight.element.text == "PHEW!" for sight in sights) == misses.count(len(turns))
-
-
-def box_around(sight, points):
-    """The box (left, top, right, bottom) on the page, for points that are measured from a Sight."""
-    xs, ys = [sight.x + x for x, _ in points], [sight.y + y for _, y in points]
-    return min(xs), min(ys), max(xs), max(ys)
-
-
-def corners(box):
-    return [(x, y) for x in box[0::2] for y in box[1::2]]
-
-
-def performer_boxes(poster, moment, sights):
-    """Each performer's name and box, and the net's."""
-    boxes = [(name, box_around(find(poster, name, sights), corners(box))) for name, box in REACH.items()]
-    _, (degrees,) = transform(group(poster, "net")[0], moment)
-    cos, sin = math.cos(math.radians(degrees)), math.sin(math.radians(degrees))
-    tilted = [(x * cos - y * sin, x * sin + y * cos) for x, y in corners(NET)]
-    return [*boxes, ("net", box_around(find(poster, "net", sights), tilted))]
-
-
-def star_boxes(poster, sights):
-    outline = list(map(float, re.findall(r"-?[\d.]+", group(poster, "star").get("d"))))
-    boxes = []
-    for star in gold_stars(sights):
-        _, (scale,) = transform(star.element, None)
-        points = [(x * scale, y * scale) for x, y in zip(outline[0::2], outline[1::2])]
-        boxes.append(("star", box_around(star, points)))
-    return boxes
-
-
-def figure_boxes(poster, moment):
-    boxes = []
-    for figure in texts(group(poster, "working"), moment):
-        x, y, size = (int(figure.element.get(key)) for key in ("x", "y", "font-size"))
-        points = [(x + across * size, y + down * size) for across, down in corners(FIGURE)]
-        boxes.append((figure.element.text, box_around(figure, points)))
-    return boxes
-
-
-def check_that_they_are_apart(in_front, behind, moment):
-    for name, (left, top, right, bottom) in in_front:
-        for other, box in behind:
-            is_apart = box[2] <= left or box[0] >= right or box[3] <= top or box[1] >= bottom
-            assert is_apart, f"{name} covers a {other} at {moment} ms"
 
 
 def check_that_no_figure_is_covered(poster, moment):
@@ -325,11 +220,6 @@ def check_the_reel(poster):
     (length,) = {duration(animation) for animation in animations}
     assert length > scenes(poster)[-1] + SETTLED
     assert {animation.get("repeatCount") for animation in animations} == {"indefinite"}
-
-
-def scenes(poster):
-    """When each turn starts, and last when the finale does."""
-    return [start for scene in group(poster, "spotlight") for start in appearances(scene)]
 
 
 def watch_the_replay(poster, turns):
