@@ -3,15 +3,13 @@
 import math
 import re
 from collections import defaultdict
-from copy import deepcopy
 
 from boxes import check_that_they_are_apart, figure_boxes, performer_boxes, star_boxes
+from model import ROLES, Match
 from program import make_poster
 from reading import SETTLED, STAR_GROWN, cards, find, gold_stars, group, ropes_among, scenes
 from reading import tagged_cards, trembling_digits, visible_texts, words
 from viewer import SVG, appearances, duration, look, texts
-
-ROLES = {"escapist": "Escapist", "monitor": "Hall Monitor"}
 
 # A still viewer, such as librsvg, draws these elements and ignores the animations.
 PLAIN_ELEMENTS = set("svg title desc style defs clipPath pattern g use rect circle ellipse path text".split())
@@ -74,64 +72,6 @@ def mark_the_sum(poster, moment=None):
     return divisor, dividend[0]
 
 
-class Turn:
-    """What's true of one turn, worked out from the whole dividend so far and the two hands."""
-
-    def __init__(self, divisor, dividend, hands, role, card):
-        self.divisor, self.dividend, self.hands, self.role, self.card = divisor, dividend, hands, role, card
-        self.fatal = [digit for digit in range(10) if (10 * dividend + digit) % divisor == 0]
-
-        # For each deadly card, the digits that would have finished him.
-        self.catches = []
-        for his in hands["escapist"] if role == "escapist" else []:
-            replies = {reply for reply in hands["monitor"] if int(f"{dividend}{his}{reply}") % divisor == 0}
-            if his in self.fatal:
-                self.catches.append((his,))
-            elif replies:
-                self.catches.append((his, *replies))
-        deadly = [catch[0] for catch in self.catches]
-        self.traps = [his for his in deadly if his not in self.fatal]
-        self.is_near_miss = bool(deadly) and card not in deadly
-        self.dodged = len(deadly) if self.is_near_miss else 0
-
-        # For a slip, the digits that would have won. Only test/inspector.py looks for those.
-        self.missed_wins = []
-
-    def hands_after(self):
-        hands = deepcopy(self.hands)
-        hands[self.role].remove(self.card)
-        return hands
-
-    def holder(self):
-        (digit,) = self.fatal
-        if digit in self.hands["escapist"]:
-            return "They both hold it" if digit in self.hands["monitor"] else "The Escapist holds it"
-        return "The Monitor holds it" if digit in self.hands["monitor"] else "Nobody holds it"
-
-    def caption(self):
-        partial = 10 * (self.dividend % self.divisor) + self.card
-        times, left = divmod(partial, self.divisor)
-        step = f"{partial} = {times} × {self.divisor} + {left}"
-        lines = [f"The {ROLES[self.role]} brings down the {self.card}, and {step}."]
-        if self.is_near_miss:
-            ways = [" then ".join(map(str, catch)) for catch in sorted(set(self.catches))]
-            lines.append(f"Near miss! He'd have been caught by {', or '.join(ways)}.")
-        if self.missed_wins:
-            lines.append(f"Slip! {' or '.join(map(str, self.missed_wins))} would have won.")
-        return lines
-
-
-def retell(divisor, whole, hands):
-    """The turns that spell this dividend. Each digit has to come from the right hand."""
-    turns = []
-    for number, digit in enumerate(str(whole)[2:]):
-        role = "monitor" if number % 2 else "escapist"
-        turns.append(Turn(divisor, int(str(whole)[: number + 2]), hands, role, int(digit)))
-        hands = turns[-1].hands_after()
-    assert whole % divisor == 0 or hands == {"escapist": [], "monitor": []}
-    return turns
-
-
 def check_the_spotlight(poster, moment, turn):
     divisor = turn.divisor
     lowest = 10 * (turn.dividend % divisor)
@@ -184,7 +124,7 @@ def check_the_ropes_and_stars(poster, moment, turns):
                 return step
         return None
 
-    misses = [step for step, turn in enumerate(turns, 1) if turn.is_near_miss]
+    misses = [turn.number for turn in turns if turn.is_near_miss]
     stars = gold_stars(sights)
     assert [step for step in map(rope_under, stars) if step is not None] == misses
     tally = [star for star in stars if rope_under(star) is None]
@@ -222,9 +162,9 @@ def check_the_reel(poster):
     assert {animation.get("repeatCount") for animation in animations} == {"indefinite"}
 
 
-def watch_the_replay(poster, turns):
+def watch_the_replay(poster, match):
     """Stops the replay before each choice, and again once he has landed."""
-    starts = scenes(poster)
+    turns, starts = match.turns, scenes(poster)
     assert len(starts) == len(turns) + 1
     assert words(poster, "captions", 0) == [
         "They take turns to bring down a digit. If the sum comes out even, he's caught!",
@@ -236,7 +176,7 @@ def watch_the_replay(poster, turns):
         check_the_hands(poster, start, turn)
         check_the_spotlight(poster, start, turn)
         check_the_spotlight(poster, end - 1, turn)
-        assert words(poster, "captions", end) == turn.caption()
+        assert words(poster, "captions", end) == match.caption(turn)
     for done, start in enumerate(starts):
         check_the_ropes_and_stars(poster, start + STAR_GROWN, turns[:done])
     check_the_ropes_and_stars(poster, None, turns)
@@ -247,34 +187,26 @@ def watch_the_replay(poster, turns):
         check_that_no_figure_is_covered(poster, moment)
 
 
-def last_words(divisor, whole, acts):
-    quotient, left = divmod(whole, divisor)
-    answer = f"{whole} ÷ {divisor} = {quotient}"
-    if left == 0:
-        return [f"Caught! The sum comes out even, and {acts['monitor']} wins.", f"{answer} exactly"]
-    return [f"Escaped! He's out of the fire door, and {acts['escapist']} wins.", f"{answer} remainder {left}"]
-
-
-def watch_the_finale(poster, turns, divisor, whole, acts):
+def watch_the_finale(poster, match):
     start = scenes(poster)[-1]
-    left = whole % divisor
+    left = match.remainder
     cry = "ESCAPED!" if left else "CAUGHT!"
     for moment in (start, start + SETTLED, None):
-        assert mark_the_sum(poster, moment) == (divisor, whole)
+        assert mark_the_sum(poster, moment) == (match.divisor, match.dividend)
         assert words(poster, "chest", moment) == [str(left)]
         assert words(poster, "spotlight", moment) == [cry, "remainder", str(left)]
     for moment in (start + SETTLED, None, *range(math.ceil(start), int(start + SETTLED), 200)):
         check_that_no_star_is_covered(poster, moment)
     for moment in (start + SETTLED, None):
-        assert words(poster, "captions", moment) == last_words(divisor, whole, acts)
+        assert words(poster, "captions", moment) == match.last_words()
         everything = [text.text for text in visible_texts(poster, moment)]
-        assert f"deadly cards dodged: {sum(turn.dodged for turn in turns)}" in everything
+        assert f"deadly cards dodged: {match.dodged}" in everything
         assert ("DOOR" in everything) == (left == 0), "the fire door opens only for an escape"
         acrobat, monitor = (find(poster, name, look(poster, moment)) for name in ("chest", "pursuer"))
         is_netted = acrobat.y == monitor.y and 90 < acrobat.x - monitor.x < 120
         assert is_netted == (left == 0), "the Monitor reaches him only for a catch"
-        assert {role: cards(poster, role, moment) for role in ROLES} == turns[-1].hands_after()
-    assert poster.findtext(SVG + "desc") == " ".join(last_words(divisor, whole, acts)) + "."
+        assert {role: cards(poster, role, moment) for role in ROLES} == match.turns[-1].hands_after()
+    assert poster.findtext(SVG + "desc") == " ".join(match.last_words()) + "."
 
 
 def read_the_cast(printed):
@@ -298,22 +230,21 @@ def check_the_title(poster):
     assert re.match("THE GREAT(REMAINDER)+ESCAPE", lettering), lettering[:30]
 
 
-def check_the_billing(poster, acts):
-    headline = f"★ Tonight! {acts['escapist']} flees {acts['monitor']} ★"
+def check_the_billing(poster, players):
+    headline = f"★ Tonight! {players['escapist']} flees {players['monitor']} ★"
     for moment in (0, None):
         assert headline in [text.text for text in visible_texts(poster, moment)]
         for role, title in ROLES.items():
-            assert words(poster, role, moment)[:2] == [title.upper(), acts[role]]
+            assert words(poster, role, moment)[:2] == [title.upper(), players[role]]
 
 
-def check_the_printed_commentary(printed, turns, ending):
-    misses, dodged = sum(turn.is_near_miss for turn in turns), sum(turn.dodged for turn in turns)
-    assert re.search(rf"MATCH: {misses} near miss(es)?, {dodged} deadly cards? dodged\n", printed)
+def check_the_printed_commentary(printed, match):
+    assert re.search(rf"MATCH: {len(match.near_misses)} near miss(es)?, {match.dodged} deadly cards? dodged\n", printed)
     lines = [""]
-    for number, turn in enumerate(turns, 1):
+    for turn in match.turns:
         threat = f"The {turn.fatal[0]} is fatal. {turn.holder()}." if turn.fatal else "No digit is fatal."
-        lines.append(f"{number:2}. {threat} " + "\n    ".join(turn.caption()))
-    assert printed.endswith("\n".join([*lines, "", *ending, ""]))
+        lines.append(f"{turn.number:2}. {threat} " + "\n    ".join(match.caption(turn)))
+    assert printed.endswith("\n".join([*lines, "", *match.end_of_report(), ""]))
 
 
 def compare_the_standings(poster, printed, deal_count):
@@ -327,14 +258,14 @@ def compare_the_standings(poster, printed, deal_count):
     assert words(poster, "standings", None) == expected
 
 
-def mark_the_poster(poster, turns, divisor, whole, acts):
+def mark_the_poster(poster, match):
     check_that_a_still_viewer_can_draw_it(poster)
     check_the_title(poster)
-    check_the_billing(poster, acts)
+    check_the_billing(poster, match.players)
     check_the_reel(poster)
-    watch_the_replay(poster, turns)
-    watch_the_cards_fly(poster, turns)
-    watch_the_finale(poster, turns, divisor, whole, acts)
+    watch_the_replay(poster, match)
+    watch_the_cards_fly(poster, match.turns)
+    watch_the_finale(poster, match)
 
 
 def mark_a_show(seed, hand_size, deal_count, *options):
@@ -344,19 +275,19 @@ def mark_a_show(seed, hand_size, deal_count, *options):
     compare_the_standings(poster, printed, deal_count)
     acts, hands = read_the_cast(printed)
     assert [len(hand) for hand in hands.values()] == [hand_size, hand_size]
-    divisor, whole = mark_the_sum(poster)
-    turns = retell(divisor, whole, hands)
-    mark_the_poster(poster, turns, divisor, whole, acts)
-    check_the_printed_commentary(printed, turns, last_words(divisor, whole, acts))
-    seen.add("an escape" if whole % divisor else f"a catch by the {turns[-1].role}'s card")
-    seen.add("a near miss" if any(turn.is_near_miss for turn in turns) else "no near miss")
-    for later, turn in enumerate(reversed(turns)):
-        if turn.is_near_miss and later <= 3:
-            ending = "an escape" if whole % divisor else "a catch"
+    match = Match(*mark_the_sum(poster), hands, acts)
+    mark_the_poster(poster, match)
+    check_the_printed_commentary(printed, match)
+    seen.add("an escape" if match.remainder else f"a catch by the {match.turns[-1].role}'s card")
+    seen.add("a near miss" if match.near_misses else "no near miss")
+    for turn in match.near_misses:
+        later = len(match.turns) - turn.number
+        if later <= 3:
+            ending = "an escape" if match.remainder else "a catch"
             seen.add(f"{ending} {later} turns after a near miss, with {hand_size} cards")
-    if "0" in str(whole // divisor):
+    if "0" in str(match.quotient):
         seen.add("0 taken away")
-    return int(str(whole)[:2]), divisor, hands
+    return match.opening, match.divisor, hands
 
 
 def mark_the_chosen_divisors():
