@@ -6,7 +6,7 @@ import re
 import teacher
 from boxes import check_that_they_are_apart, figure_boxes, hand_boxes, mark_boxes, performer_boxes, star_boxes
 from model import ROLES, SingleMatch
-from program import make_poster
+from program import make_poster, naming
 from reading import SETTLED, STAR_GROWN, group, ropes_among, scenes, words
 from viewer import look
 
@@ -56,7 +56,7 @@ def cases_in(match):
         found.add("a slip that ends it")
     if len(turns) == 1:
         found.add("a first card that ends it")
-    cases = {(len(match.hands["escapist"]), case) for case in found}
+    cases = {(match.hand_size, case) for case in found}
     if not match.slips:
         cases.add("nobody slipped")
     if any(turn.role == "monitor" and set(turn.fatal) & set(turn.hands["monitor"]) for turn in turns[:-1]):
@@ -64,30 +64,34 @@ def cases_in(match):
     return cases
 
 
-def inspect_a_random_match(rng, hand_size, seen):
-    """Two pupils play their cards in the order that they're typed, until the sum comes out even."""
+def draw_a_match(rng, hand_size):
+    """Two pupils play their cards in the order that they're typed, until the sum comes out even.
+
+    Returns the options and the match.
+    """
     divisor = rng.randint(11, rng.choice([25, 98]))
-    whole = opening = rng.choice([number for number in range(divisor, 100) if number % divisor])
+    dividend = opening = rng.choice([number for number in range(divisor, 100) if number % divisor])
     typed = ["".join(rng.choices("0123456789", k=hand_size)) for _ in ROLES]
     for card in "".join(map("".join, zip(*typed))):
-        if whole % divisor:
-            whole = 10 * whole + int(card)
+        if dividend % divisor:
+            dividend = 10 * dividend + int(card)
     players = {role: rng.choice(NAMES) for role in ROLES}
-    options = ["--sum", f"{opening}/{divisor}", "--cards", "/".join(typed), "--moves", str(whole)[2:]]
+    options = ["--sum", f"{opening}/{divisor}", "--cards", "/".join(typed), "--moves", str(dividend)[2:]]
     options += ["--escapist", players["escapist"], "--monitor", players["monitor"]]
-    try:
-        poster, printed = make_poster(*options)
-        hands = {role: sorted(map(int, hand)) for role, hand in zip(ROLES, typed)}
-        match = SingleMatch(divisor, whole, hands, players)
-        teacher.check_the_printed_commentary(printed, match)
+    hands = {role: sorted(map(int, hand)) for role, hand in zip(ROLES, typed)}
+    return options, SingleMatch(divisor, dividend, hands, players)
 
-        # Marking a poster is slow, so it's kept for those that show something new.
-        if not cases_in(match) <= seen:
+
+def inspect_a_random_match(rng, hand_size, seen):
+    """Returns its cases. Marking a poster is slow, so that's kept for a case that hasn't been seen."""
+    options, match = draw_a_match(rng, hand_size)
+    cases = cases_in(match)
+    with naming(options):
+        poster, printed = make_poster(*options)
+        teacher.check_the_printed_commentary(printed, match)
+        if not cases <= seen:
             mark_the_poster(poster, match)
-            seen |= cases_in(match)
-    except Exception:
-        print("with", options)
-        raise
+    return cases
 
 
 def restage_a_tournaments_match(seed, hand_size):
@@ -104,12 +108,17 @@ def restage_a_tournaments_match(seed, hand_size):
     assert show.split("MATCH:")[1] in re.sub(r"    Slip!.*\n", "", printed)
 
 
-rng, seen = random.Random(1), set()
-for size in range(3, 9):
-    restage_a_tournaments_match(size, size)
-    wanted = {case for case in CASES if case[0] == size}
-    for count in range(500):
-        if count >= 30 and wanted <= seen:
-            break
-        inspect_a_random_match(rng, size, seen)
-assert seen == CASES, f"no poster had {CASES - seen}"
+def main():
+    rng, seen = random.Random(1), set()
+    for hand_size in range(3, 9):
+        restage_a_tournaments_match(hand_size, hand_size)
+        wanted = {case for case in CASES if case[0] == hand_size}
+        for count in range(500):
+            if count >= 30 and wanted <= seen:
+                break
+            seen |= inspect_a_random_match(rng, hand_size, seen)
+    assert seen == CASES, f"no poster had {CASES - seen}"
+
+
+if __name__ == "__main__":
+    main()

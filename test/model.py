@@ -45,7 +45,7 @@ class Match:
 
     def __init__(self, divisor, dividend, hands, players):
         self.divisor, self.dividend, self.hands, self.players = divisor, dividend, hands, players
-        self.opening = int(str(dividend)[:2])
+        self.opening, self.hand_size = int(str(dividend)[:2]), len(hands["escapist"])
         self.quotient, self.remainder = divmod(dividend, divisor)
         self.turns = []
         for number, digit in enumerate(str(dividend)[2:], 1):

@@ -6,7 +6,7 @@ from collections import defaultdict
 
 from boxes import check_that_they_are_apart, figure_boxes, performer_boxes, star_boxes
 from model import ROLES, Match
-from program import make_poster
+from program import make_poster, naming
 from reading import SETTLED, STAR_GROWN, cards, find, gold_stars, group, ropes_among, scenes
 from reading import tagged_cards, trembling_digits, visible_texts, words
 from viewer import SVG, appearances, duration, look, texts
@@ -37,7 +37,27 @@ CASES |= {
     for ending in ("a catch 2", "a catch 3", "an escape 3")
     for hand_size in range(3, 9)
 }
-seen = set()
+
+# Each show is a tournament's seed, hand size and number of deals.
+SHOWS = [
+    # Short tournaments, at every hand size.
+    *((seed, hand_size, 1 + seed % 3) for hand_size in range(3, 9) for seed in range(12)),
+    # Long ones, which feature busier matches.
+    (1, 6, 40), (6, 6, 40), (1, 8, 2000),
+    # No near miss, with an escape and with a quick catch.
+    (17, 3, 1), (30, 3, 1),
+    # Near misses on all of his turns but the last, or all but two.
+    (36, 3, 2), (1, 4, 1), (18, 6, 1), (35, 8, 1),
+    # Catches soon after a near miss.
+    (18, 3, 1), (14, 4, 1), (15, 4, 1), (15, 5, 1), (13, 7, 1),
+]
+
+# A seed, the opening that it deals with four cards each, and the opening that each --divisor then has.
+CHOSEN_DIVISORS = [
+    (2, 75, {11: 75, 12: 75, 13: 75, 14: 75, 15: 76, 16: 75, 17: 75, 18: 75, 19: 75}),
+    (40, 15, {14: 15, 15: 16, 19: 20}),
+    (113, 99, {11: 98}),
+]
 
 
 def mark_the_sum(poster, moment=None):
@@ -83,7 +103,6 @@ def check_the_spotlight(poster, moment, turn):
         expected = ["NO FATAL", "DIGIT", f"No multiple of {divisor}", f"from {lowest} to {lowest + 9}"]
     assert words(poster, "spotlight", moment) == expected
     assert trembling_digits(poster, "spotlight", moment) == turn.fatal
-    seen.add(turn.holder() if turn.fatal else "no fatal digit")
 
 
 def check_the_hands(poster, moment, turn):
@@ -268,54 +287,55 @@ def mark_the_poster(poster, match):
     watch_the_finale(poster, match)
 
 
-def mark_a_show(seed, hand_size, deal_count, *options):
-    """Returns the featured match's opening, divisor and hands."""
-    poster, printed = make_poster("--seed", seed, "--hand", hand_size, "--deals", deal_count, *options)
-    assert printed.splitlines()[1] == visible_texts(poster, None)[-1].text
-    compare_the_standings(poster, printed, deal_count)
-    acts, hands = read_the_cast(printed)
-    assert [len(hand) for hand in hands.values()] == [hand_size, hand_size]
-    match = Match(*mark_the_sum(poster), hands, acts)
-    mark_the_poster(poster, match)
-    check_the_printed_commentary(printed, match)
-    seen.add("an escape" if match.remainder else f"a catch by the {match.turns[-1].role}'s card")
-    seen.add("a near miss" if match.near_misses else "no near miss")
+def mark_a_show(seed, hand_size, deal_count, *more):
+    """Returns the featured match."""
+    options = ["--seed", seed, "--hand", hand_size, "--deals", deal_count, *more]
+    with naming(options):
+        poster, printed = make_poster(*options)
+        assert printed.splitlines()[1] == visible_texts(poster, None)[-1].text
+        compare_the_standings(poster, printed, deal_count)
+        acts, hands = read_the_cast(printed)
+        assert [len(hand) for hand in hands.values()] == [hand_size, hand_size]
+        match = Match(*mark_the_sum(poster), hands, acts)
+        mark_the_poster(poster, match)
+        check_the_printed_commentary(printed, match)
+    return match
+
+
+def mark_the_chosen_divisors(seed, dealt, openings):
+    """A tournament of one deal has to feature it, so its cards can be seen with and without --divisor.
+
+    Returns the featured matches.
+    """
+    plain = mark_a_show(seed, 4, 1)
+    assert plain.opening == dealt
+    featured = [plain]
+    for divisor, opening in openings.items():
+        match = mark_a_show(seed, 4, 1, "--divisor", divisor)
+        assert (match.opening, match.divisor, match.hands) == (opening, divisor, plain.hands), (seed, divisor)
+        featured.append(match)
+    return featured
+
+
+def cases_in(match):
+    cases = {turn.holder() if turn.fatal else "no fatal digit" for turn in match.turns}
+    cases.add("an escape" if match.remainder else f"a catch by the {match.turns[-1].role}'s card")
+    cases.add("a near miss" if match.near_misses else "no near miss")
+    if "0" in str(match.quotient):
+        cases.add("0 taken away")
+    ending = "an escape" if match.remainder else "a catch"
     for turn in match.near_misses:
         later = len(match.turns) - turn.number
         if later <= 3:
-            ending = "an escape" if match.remainder else "a catch"
-            seen.add(f"{ending} {later} turns after a near miss, with {hand_size} cards")
-    if "0" in str(match.quotient):
-        seen.add("0 taken away")
-    return match.opening, match.divisor, hands
-
-
-def mark_the_chosen_divisors():
-    """A tournament of one deal has to feature it, so its cards can be seen with and without --divisor."""
-    for seed, dealt, openings in [
-        (2, 75, {11: 75, 12: 75, 13: 75, 14: 75, 15: 76, 16: 75, 17: 75, 18: 75, 19: 75}),
-        (40, 15, {14: 15, 15: 16, 19: 20}),
-        (113, 99, {11: 98}),
-    ]:
-        opening, _, hands = mark_a_show(seed, 4, 1)
-        assert opening == dealt
-        for divisor, opening in openings.items():
-            assert mark_a_show(seed, 4, 1, "--divisor", divisor) == (opening, divisor, hands), (seed, divisor)
+            cases.add(f"{ending} {later} turns after a near miss, with {match.hand_size} cards")
+    return cases
 
 
 def main():
-    shows = [(seed, hand_size, 1 + seed % 3) for hand_size in range(3, 9) for seed in range(12)]
-    shows += [(17, 3, 1), (30, 3, 1)]  # An escape and a quick catch, with no near miss.
-    shows += [(1, 6, 40), (6, 6, 40), (1, 8, 2000)]  # Longer tournaments feature busier matches.
-    shows += [(1, 4, 1), (18, 6, 1), (36, 3, 2), (35, 8, 1)]  # The rest of src/reports.
-    shows += [(18, 3, 1), (14, 4, 1), (15, 4, 1), (15, 5, 1), (13, 7, 1)]  # Catches soon after a near miss.
-    for show in shows:
-        try:
-            mark_a_show(*show)
-        except Exception:
-            print("with --seed {} --hand {} --deals {}".format(*show))
-            raise
-    mark_the_chosen_divisors()
+    featured = [mark_a_show(*show) for show in SHOWS]
+    for seed, dealt, openings in CHOSEN_DIVISORS:
+        featured += mark_the_chosen_divisors(seed, dealt, openings)
+    seen = {case for match in featured for case in cases_in(match)}
     assert seen == CASES, f"no poster had {CASES - seen}"
 
 
