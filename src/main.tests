@@ -17,22 +17,18 @@ test "the options choose the show, and the same options repeat it" with scenario
   })
 }
 
-// These reports are the owner's. Each is named after its options, such as seed-1-hand-4.txt.
+// These reports are the owner's. Each file's first line has the options, and is empty for none.
 const reports = embed "reports/"
 
-fn options_for(report_name: Str) -> Text {
-  words = report_name.trim_suffix(".txt").split('-').list()
-  List.filled_by(words.size / 2, pair => "--{words[2 * pair]} {words[2 * pair + 1]}").join(" ")
-}
-
-expect options_for("seed-1-hand-4.txt") == "--seed 1 --hand 4" and options_for("defaults.txt") == ""
-
-test "each of the owner's shows is printed word for word" with scenarios {
-  (name, report) = reports[each(0..reports.size)]
+test "each of the owner's reports is printed word for word, with a poster unless it's unfinished"
+    with scenarios {
+  file = reports[each(0..reports.size)].1.utf8_lossy()
+  (options, some(report)) = file.cut('\n') else panic("the file has no report")
   with_tool(() => {
-    printed = run_command(options_for(name))
+    printed = run_command(options)
     expect printed.exit_code == 0 and printed.stderr == ""
-    expect printed.stdout == report.utf8_lossy()
+    expect printed.stdout == report
+    expect (read_file("poster.svg") is none) == report.contains(" to play, from ")
   })
 }
 
@@ -72,22 +68,6 @@ test "a poster that can't be saved is an error" with scenarios {
     failed = run_command("--deals 1 -o missing/show.svg")
     expect failed.exit_code == 1 and failed.stdout == ""
     expect failed.stderr == "remainder-escape: \"missing/show.svg\": no such file or folder\n"
-  })
-}
-
-// These single matches are the owner's too. The first line has the options, and the rest the
-// report.
-const lessons = embed "lessons/"
-
-test "each of the owner's matches is printed word for word, with a poster if it's finished"
-    with scenarios {
-  lesson = lessons[each(0..lessons.size)].1.utf8_lossy()
-  (options, some(report)) = lesson.cut('\n') else panic("the lesson has no report")
-  with_tool(() => {
-    printed = run_command(options)
-    expect printed.exit_code == 0 and printed.stderr == ""
-    expect printed.stdout == report
-    expect (read_file("poster.svg") is none) == report.contains(" to play, from ")
   })
 }
 

@@ -1,3 +1,4 @@
+--seed 6 --hand 6 --deals 40
 THE GREAT REMAINDER ESCAPE
 1,200 matches: every pair, both sides, 40 deals of 6 cards each, seed 6
 

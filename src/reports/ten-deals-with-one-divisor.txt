@@ -1,3 +1,4 @@
+--seed 3 --deals 10 --divisor 13
 THE GREAT REMAINDER ESCAPE
 300 matches: every pair, both sides, 10 deals of 6 cards each, seed 3, divisor 13
 

@@ -1,3 +1,4 @@
+--deals 4 --hand 3 --divisor 11
 THE GREAT REMAINDER ESCAPE
 120 matches: every pair, both sides, 4 deals of 3 cards each, seed 1, divisor 11
 

@@ -1,3 +1,4 @@
+--seed 35 --hand 8 --deals 1
 THE GREAT REMAINDER ESCAPE
 30 matches: every pair, both sides, 1 deal of 8 cards each, seed 35
 

@@ -1,3 +1,4 @@
+--divisor 12
 THE GREAT REMAINDER ESCAPE
 1,200 matches: every pair, both sides, 40 deals of 6 cards each, seed 1, divisor 12 (9 openings moved to suit it)
 

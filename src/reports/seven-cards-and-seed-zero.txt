@@ -1,3 +1,4 @@
+--seed 0 --hand 7 --deals 1
 THE GREAT REMAINDER ESCAPE
 30 matches: every pair, both sides, 1 deal of 7 cards each, seed 0
 

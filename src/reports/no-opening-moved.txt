@@ -1,3 +1,4 @@
+--seed 2 --deals 1 --hand 4 --divisor 12
 THE GREAT REMAINDER ESCAPE
 30 matches: every pair, both sides, 1 deal of 4 cards each, seed 2, divisor 12
 

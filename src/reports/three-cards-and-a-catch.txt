@@ -1,3 +1,4 @@
+--seed 36 --hand 3 --deals 2
 THE GREAT REMAINDER ESCAPE
 60 matches: every pair, both sides, 2 deals of 3 cards each, seed 36
 

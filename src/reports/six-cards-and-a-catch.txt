@@ -1,3 +1,4 @@
+--seed 18 --hand 6 --deals 1
 THE GREAT REMAINDER ESCAPE
 30 matches: every pair, both sides, 1 deal of 6 cards each, seed 18
 

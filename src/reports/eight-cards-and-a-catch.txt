@@ -1,3 +1,4 @@
+--seed 4 --hand 8 --deals 2
 THE GREAT REMAINDER ESCAPE
 60 matches: every pair, both sides, 2 deals of 8 cards each, seed 4
 

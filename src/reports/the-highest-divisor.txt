@@ -1,3 +1,4 @@
+--deals 3 --hand 8 --divisor 19
 THE GREAT REMAINDER ESCAPE
 90 matches: every pair, both sides, 3 deals of 8 cards each, seed 1, divisor 19
 

@@ -1,3 +1,4 @@
+--seed 1 --deals 1 --hand 4 --divisor 12
 THE GREAT REMAINDER ESCAPE
 30 matches: every pair, both sides, 1 deal of 4 cards each, seed 1, divisor 12 (1 opening moved to suit it)
 
