@@ -32,34 +32,14 @@ test "each of the owner's reports is printed word for word, with a poster unless
   })
 }
 
-test "a chosen divisor ends the line at the foot of the poster" with scenarios {
+test "the foot of the poster ends with a chosen divisor, and any opening that moved"
+    with scenarios {
+  (seed, ending) = each((2, "divisor 12"), (1, "divisor 12 (1 opening moved to suit it)"))
   with_tool(() => {
-    expect run_command("--seed 2 --deals 1 --hand 4 --divisor 12 -o show.svg").exit_code == 0
-    expect (read_file("show.svg") else "").contains(
-      ">30 matches: every pair, both sides, 1 deal of 4 cards each, seed 2, divisor 12<"
-    )
-  })
-}
-
-test "the foot of the poster says that an opening moved" with scenarios {
-  with_tool(() => {
-    expect run_command("--seed 1 --deals 1 --hand 4 --divisor 12").exit_code == 0
+    expect run_command("--seed {seed} --deals 1 --hand 4 --divisor 12").exit_code == 0
     expect (read_file("poster.svg") else "").contains(
-      " 4 cards each, seed 1, divisor 12 (1 opening moved to suit it)<"
+      ">30 matches: every pair, both sides, 1 deal of 4 cards each, seed {seed}, {ending}<"
     )
-  })
-}
-
-test "options that are out of range are refused" with scenarios {
-  with_tool(() => {
-    bad_divisors = ["10", "20", "-12", "12.5", "x", "''", ""].map(value => "--divisor {value}")
-    for option in ["--deals 0", "--hand 2", "--hand 9", "--seed x"] + bad_divisors {
-      refused = run_command(option)
-      expect refused.exit_code == 2 and refused.stdout == ""
-      expect refused.stderr.contains(option.cut(' ').0)
-    }
-
-    expect read_file("poster.svg") is none
   })
 }
 
@@ -107,7 +87,25 @@ test "an act's name, copied from a report, gives the same report and poster" wit
   })
 }
 
-test "a refusal says what's wrong, and leaves the poster alone" with scenarios {
+// A refusal exits with 2, prints only its reason, and neither saves a poster nor touches an old
+// one. Call this before anything has saved one.
+fn expect_refusal(options: Str, reason: Str) {
+  refused = run_command(options)
+  expect refused.exit_code == 2 and refused.stdout == "" and refused.stderr.contains(reason)
+  expect read_file("poster.svg") is none
+
+  write_file("poster.svg", "last week's")
+  expect run_command(options) == refused and read_file("poster.svg") == "last week's"
+}
+
+test "options that are out of range are refused by name" with scenarios {
+  bad_divisors = ["10", "20", "-12", "12.5", "x", "''", ""].map(value => "--divisor {value}")
+  options = ["--deals 0", "--hand 2", "--hand 9", "--seed x"] + bad_divisors
+  option = options[each(0..options.size)]
+  with_tool(() => expect_refusal(option, option.cut(' ').0))
+}
+
+test "a refusal says what's wrong" with scenarios {
   (options, reason) = each(
     (
       "{class_match} --moves 44",
@@ -138,6 +136,10 @@ test "a refusal says what's wrong, and leaves the poster alone" with scenarios {
     ("--divisor 13 --moves ''", "don't mix with --divisor"),
     ("--seed 2 --deals 1 --seed 2", "--seed was given twice"),
     ("{class_match} --moves '' --moves 7", "--moves was given twice"),
+    (
+      "--sum 50/13 --cards 147/035 --escapist Al --monitor madame --moves 4 --moves 7",
+      "--moves was given twice",
+    ),
     ("{class_match} --escapist coward", "--escapist was given twice"),
     ("--moves ''", "needs all of"),
     ("--sum 50/13", "needs all of"),
@@ -146,26 +148,11 @@ test "a refusal says what's wrong, and leaves the poster alone" with scenarios {
     ("--monitor Ben", "needs all of"),
     ("--sum 50/13 --cards 147/035 --escapist Ada", "needs all of"),
   )
-  with_tool(() => {
-    write_file("poster.svg", "last week's")
-    refused = run_command(options)
-    expect refused.exit_code == 2 and refused.stdout == "" and refused.stderr.contains(reason)
-    expect read_file("poster.svg") == "last week's"
-  })
+  with_tool(() => expect_refusal(options, reason))
 }
 
-test "a second --moves doesn't throw away the first" with scenarios {
-  with_tool(() => {
-    write_file("poster.svg", "last week's")
-    refused =
-      run_command("--sum 50/13 --cards 147/035 --escapist Al --monitor madame --moves 4 --moves 7")
-    expect refused.exit_code == 2 and refused.stdout == ""
-    expect refused.stderr.contains("--moves was given twice")
-    expect read_file("poster.svg") == "last week's"
-  })
-}
-
-// Each of these is a whole command that saves a poster, as an option's names and its value.
+// Each of these is a whole command that saves a poster, as each option's names and its value. A
+// refusal uses the last of the names.
 const full_commands: List<List<(List<Text>, Text)>> = [
   [
     (["--seed"], "2"),
@@ -191,11 +178,7 @@ test "any option that's given twice is refused by name, even with the same value
   once = "{first} {value} {others.join(" ")}"
   again = if second == "-o" { each("-o ", "-o") } else { "{second}{each(" ", "=")}" }
   with_tool(() => {
+    expect_refusal("{once} {again}{value}", "{names[names.size - 1]} was given twice")
     expect run_command(once).exit_code == 0
-    write_file("poster.svg", "last week's")
-    refused = run_command("{once} {again}{value}")
-    expect refused.exit_code == 2 and refused.stdout == ""
-    expect names.any(name => refused.stderr.contains("{name} was given twice"))
-    expect read_file("poster.svg") == "last week's"
   })
 }
