@@ -106,7 +106,7 @@ Any of these would stop the command with a panic: an opening that's a multiple o
 - That any single match takes under two seconds. Of 22,000 deals of eight different digits each, the one with the most to search takes about 0.15 s.
 - The options, with how a single match's digits and names are read, the refusals' words, the exit codes, where the poster and the printed text go, and that the same options give the same show. An act's names are tried with drawn capitals and spaces, each option is tried twice over, and every printable Unicode character is tried as a name.
 - The number of moved openings that a tournament gives. It's compared with a separate count, on drawn tournaments and on ten long ones, and Chromium measures a long foot line.
-- All that's printed. The working's lines and columns are checked for every step that the divisors 11 to 98 allow, and on generated matches. Twenty-three whole reports, in src/reports, are compared word for word.
+- All that's printed. The working's lines and columns are checked for every step that the divisors 11 to 98 allow, and on generated matches. Twenty-eight whole reports, in src/reports, are compared word for word.
 - All that's drawn. test/teacher.py stops 102 posters at each turn and at the finale. By its own arithmetic it checks the working, the spotlight and its notes, what trembles, the hands, whose turn it is, where each card flies to, the captions, the stars, the cards dodged and the fire door. It checks where both performers stand, and that no performer, net or star hides a figure. Through the finale, and in a still, it checks that each star is wholly clear of both performers and the net. For that it sees, at every hand size, each ending that can closely follow a near miss. It also checks the title, the printed commentary, and that the poster has the printed standings, cast and description of the tournament.
 - How slips are printed and drawn. test/inspector.py solves at least 180 random matches by itself, and compares their slips and inquests. The teacher marks enough of their posters to see a slip on every turn that can have one, at every hand size. Each slip's line has to be shown in its turn, and its mark has to be on its own rope, clear of the figures, stars, performers, net, cards and names.
 - Printing. test/printer.py prints six posters from Chromium, each at nine moments of its replay, and on several sizes of paper between them. Each PDF has to be one page, and the same as that of the poster without its animations, which is the still that the teacher marks. On screen, the styles for print have to change nothing. The script is skipped if Chromium isn't installed.

@@ -48,6 +48,7 @@ test "a poster that can't be saved is an error" with scenarios {
     failed = run_command("--deals 1 -o missing/show.svg")
     expect failed.exit_code == 1 and failed.stdout == ""
     expect failed.stderr == "remainder-escape: \"missing/show.svg\": no such file or folder\n"
+    expect read_file("missing/show.svg") is none and read_file("poster.svg") is none
   })
 }
 
@@ -127,6 +128,10 @@ test "a refusal says what's wrong" with scenarios {
     ("{class_match} --seed 1", "don't mix"),
     ("{class_match} --deals 40", "don't mix"),
     ("{class_match} --hand 4", "don't mix"),
+    (
+      "--sum 50/13 --cards 147/035 --escapist Ada --monitor madame --hand 3",
+      "don't mix with --seed, --deals or --hand",
+    ),
     ("--seed 1 --moves ''", "don't mix"),
     (
       "--sum 50/13 --cards 1479/0358 --escapist Ada --monitor madame --divisor 13",
@@ -146,7 +151,10 @@ test "a refusal says what's wrong" with scenarios {
     ("--cards 147/035", "needs all of"),
     ("--escapist Ada", "needs all of"),
     ("--monitor Ben", "needs all of"),
-    ("--sum 50/13 --cards 147/035 --escapist Ada", "needs all of"),
+    (
+      "--sum 50/13 --cards 147/035 --escapist Ada",
+      "needs all of --sum, --cards, --escapist and --monitor",
+    ),
   )
   with_tool(() => expect_refusal(options, reason))
 }
