@@ -4,6 +4,7 @@ import ./danger { Turn, pounce }
 import ./division { Digit }
 import ./inquest { Inquest, Slip }
 import ./matches { BadMove, Match }
+import ./players { Player }
 
 // Who holds the fatal digit.
 pub fn holder(game: Chase, fatal: Digit) -> Str {
@@ -74,12 +75,21 @@ pub fn answer(played: Match) -> Text {
   "{sum.dividend} ÷ {sum.divisor} = {sum.quotient} {rest}"
 }
 
-pub fn verdict(played: Match) -> Text {
-  winner = played.winner else panic("only a finished match has a verdict")
-  match winner {
-    :escapist => "Escaped! He's out of the fire door, and {played.escapist.title()} wins."
-    :monitor => "Caught! The sum comes out even, and {played.monitor.title()} wins."
+// The winner is kept apart from the words on either side, since the poster makes room for a name.
+pub data Verdict { before: Text, winner: Player, after: Text }
+
+Verdict is Shown {
+  fn text(self) -> Text { "{@before}{@winner.title()}{@after}" }
+}
+
+pub fn verdict(played: Match) -> Verdict {
+  role = played.winner else panic("only a finished match has a verdict")
+  before = match role {
+    :escapist => "Escaped! He's out of the fire door, and "
+    :monitor => "Caught! The sum comes out even, and "
   }
+
+  Verdict { before, winner: played.player(role), after: " wins." }
 }
 
 pub fn best_play(inquest: Inquest) -> Text {

@@ -22,6 +22,6 @@ test "a near miss names each deadly digit once" {
 
 test "a catch" {
   played = matches.play(sample, :hoarder, :coward)
-  expect verdict(played) == "Caught! The sum comes out even, and The Coward wins."
+  expect verdict(played).text() == "Caught! The sum comes out even, and The Coward wins."
   expect answer(played) == "9815 ÷ 13 = 755 exactly"
 }

@@ -9,8 +9,3 @@ pub fn Player.title(self) -> Str {
     :pupil(name) => name
   }
 }
-
-// The part of the title that somebody typed. An act's has none.
-pub fn Player.typed_name(self) -> Str {
-  if self is :pupil(name) { name } else { "" }
-}

@@ -3,7 +3,7 @@ import markup
 import ../commentary
 import ../matches { Match }
 import ./cues { Cue, Cues }
-import ./lettering { Lettering, Point }
+import ./lettering { Lettering, Point, Span }
 import ./motion { Key, shifted }
 import ./staircase { Staircase }
 
@@ -25,15 +25,13 @@ pub fn draw(played: Match, stairs: Staircase, cues: Cues) -> Html {
 
 // Each caption stays up until the next one is due.
 fn running_commentary(played: Match, cues: Cues) -> Html {
-  opening = caption(
-    "They take turns to bring down a digit. If the sum comes out even, he's caught!",
+  opening = two_lines(
+    [:ordinary("They take turns to bring down a digit. If the sum comes out even, he's caught!")],
     "A trap is a card that would make one of the Monitor's digits fatal.",
   )
   var lines: List<(Int, Html)> = [(0, opening)]
   for cue in cues.turns { lines.push((cue.divides, turn_caption(cue))) }
-  winner = if played.winner == :escapist { played.escapist } else { played.monitor }
-  ending = caption(commentary.verdict(played), commentary.answer(played), winner.typed_name())
-  lines.push((cues.finale + 1500, ending))
+  lines.push((cues.finale + 1500, final_caption(played)))
   Html.join(List.filled_by(lines.size, index => {
     end = if index + 1 < lines.size { lines[index + 1].0 } else { cues.reel.length }
     cues.reel.show_between(lines[index].0, end, lines[index].1)
@@ -41,26 +39,41 @@ fn running_commentary(played: Match, cues: Cues) -> Html {
 }
 
 fn turn_caption(cue: Cue) -> Html {
-  (choice, miss) = (commentary.choice(cue.turn), commentary.near_miss(cue.turn))
-  slip = cue.slip.map(slip => commentary.slip(slip))
-  (some(second), some(third)) = (miss, slip) else return caption(choice, miss else slip)
+  choice = commentary.choice(cue.turn)
+  match (commentary.near_miss(cue.turn), cue.slip.map(slip => commentary.slip(slip))) {
+    (none, none) => one_line(choice)
+    (some(remark), none) | (none, some(remark)) => two_lines([:ordinary(choice)], remark)
+    (some(miss), some(slip)) => three_lines(choice, miss, slip)
+  }
+}
 
-  // Three lines need smaller letters to fit the band.
-  style = Lettering { size: 22, color: :gold }
+fn final_caption(played: Match) -> Html {
+  verdict = commentary.verdict(played)
+  two_lines(
+    [:ordinary(verdict.before), Span.of_player(verdict.winner), :ordinary(verdict.after)],
+    commentary.answer(played),
+  )
+}
+
+fn one_line(words: Str) -> Html {
+  Lettering { size: 27, color: :cream }.fit(Point { x: 600, y: 1405 }, 1090, words)
+}
+
+fn two_lines(first: [Span], second: Str) -> Html {
+  style = Lettering { size: 27, color: :gold }
   Html.join([
-    Lettering { ..style, color: :cream }.fit(Point { x: 600, y: 1376 }, 1090, choice),
-    style.fit(Point { x: 600, y: 1403 }, 1090, second),
-    style.fit(Point { x: 600, y: 1430 }, 1090, third),
+    Lettering { ..style, color: :cream }.fit_spans(Point { x: 600, y: 1387 }, 1090, first),
+    style.fit(Point { x: 600, y: 1424 }, 1090, second),
   ])
 }
 
-// `name` is a pupil's that the first line has in it.
-fn caption(first: Str, second: Text?, name: Str = "") -> Html {
-  style = Lettering { size: 27, color: :cream }
-  more = second else return style.fit(Point { x: 600, y: 1405 }, 1090, first, name)
+// Three lines need smaller letters to fit the band.
+fn three_lines(first: Str, second: Str, third: Str) -> Html {
+  style = Lettering { size: 22, color: :gold }
   Html.join([
-    style.fit(Point { x: 600, y: 1387 }, 1090, first, name),
-    Lettering { ..style, color: :gold }.fit(Point { x: 600, y: 1424 }, 1090, more),
+    Lettering { ..style, color: :cream }.fit(Point { x: 600, y: 1376 }, 1090, first),
+    style.fit(Point { x: 600, y: 1403 }, 1090, second),
+    style.fit(Point { x: 600, y: 1430 }, 1090, third),
   ])
 }
 

@@ -4,7 +4,7 @@ import ../chase { Chase, Role }
 import ../division { Digit }
 import ../matches { Match }
 import ./cues { Cue, Cues }
-import ./lettering { Color, Lettering, Point }
+import ./lettering { Color, Lettering, Point, Span }
 import ./motion { place, shifted, trembling }
 import ./staircase { Staircase, role_color }
 
@@ -40,8 +40,8 @@ fn name_plate(played: Match, role: Role, y: Int, cues: Cues) -> Html {
     Point { x: left + 30, y: y - 23 },
     role.title.upper_ascii(),
   )
-  player = played.player(role)
-  name = style.fit(Point { x: left + 30, y }, name_width, player.title(), player.typed_name())
+  name =
+    style.fit_spans(Point { x: left + 30, y }, name_width, [Span.of_player(played.player(role))])
   arrow: Html = "<path d='M{left + 2} {y - 33}l21 15l-21 15Z' class='{style.color.name}'/>"
   arrows = cues.turns
     .filter(cue => cue.turn.before.mover() == role)

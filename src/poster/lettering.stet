@@ -1,6 +1,7 @@
 // Lines of text for the poster.
 import markup
 import unicode
+import ../players { Player }
 
 // The cases are the names of classes in art/style.svg.
 pub type Color = ink | red | cream | gold | blue | chalk | spent
@@ -20,25 +21,48 @@ pub fn Lettering.write(self, at: Point, words: Str) -> Html {
   classes = if @is_aside { "{@color.name} aside" } else { "{@color.name}" }
 
   // A viewer drops leading and repeated spaces unless it's told not to, and a name may have them.
-  if words.starts_with(" ") or words.contains("  ") {
-    return """
-      <text x="{at.x}" y="{at.y}" font-size="{@size}" text-anchor="{@anchor.name}" class="{classes}" xml:space="preserve">{words}</text>
-      """
-  }
-
+  spacing: Literal? = if words.starts_with(" ") or words.contains("  ") { "preserve" } else { none }
   """
-    <text x="{at.x}" y="{at.y}" font-size="{@size}" text-anchor="{@anchor.name}" class="{classes}">{words}</text>
+    <text x="{at.x}" y="{at.y}" font-size="{@size}" text-anchor="{@anchor.name}" class="{classes}" xml:space="{spacing}">{words}</text>
     """
 }
 
-// Like `write`, but in smaller letters if the words would otherwise be wider than `width`. `names`
-// has any pupils' names that are among the words, since those may be all wide letters.
-pub fn Lettering.fit(self, at: Point, width: Int, words: Str, names: Str = "") -> Html {
-  require not words.is_empty()
+// Like `write`, but in smaller letters if the words would otherwise be wider than `width`.
+pub fn Lettering.fit(self, at: Point, width: Int, words: Str) -> Html {
+  @fit_spans(at, width, [:ordinary(words)])
+}
 
-  extra = names.char_list().sum(char => widest_percent(char) - letter_width_percent)
-  size = min(@size, 100 * width / (letter_width_percent * words.char_count() + extra))
-  Lettering { ..self, size }.write(at, words)
+// Like `fit`, for a line that may have a name in it.
+pub fn Lettering.fit_spans(self, at: Point, width: Int, spans: [Span]) -> Html {
+  require spans.any(span => not span.words().is_empty())
+
+  size = min(@size, 100 * width / spans.sum(span => span.width_percent()))
+  Lettering { ..self, size }.write(at, spans.map(span => span.words()).join(""))
+}
+
+// Part of a line. A wide one gets room for each of its characters to be the widest of its kind.
+pub type Span = ordinary(Str) | wide(Str)
+
+// A pupil's name may be all wide letters.
+pub fn Span.of_player(player: Player) -> Span {
+  match player {
+    :act(act) => :ordinary(act.title)
+    :pupil(name) => :wide(name)
+  }
+}
+
+fn Span.words(self) -> Str {
+  match self {
+    :ordinary(words) | :wide(words) => words
+  }
+}
+
+// The room that it gets, as a percentage of the letters' size.
+fn Span.width_percent(self) -> Int {
+  match self {
+    :ordinary(words) => letter_width_percent * words.char_count()
+    :wide(words) => words.char_list().sum(char => widest_percent(char))
+  }
 }
 
 // How wide a character of its kind can be, going by DejaVu Serif Bold.
@@ -61,7 +85,16 @@ test "a name has room for wide letters, and keeps its spaces" {
   style = Lettering { size: 30, color: :ink }
   origin = Point { x: 0, y: 0 }
   (name, size) = each(("nnnnnnnnnn", 24), ("WWWWWWWWWW", 15), ("ЖЖЖЖЖЖЖЖЖЖ", 12))
-  expect style.fit(origin, 180, name, name).text().contains("font-size=\"{size}\"")
+  expect style.fit_spans(origin, 180, [Span.of_player(:pupil(name))])
+    .text()
+    .contains("font-size=\"{size}\"")
   expect style.write(origin, each(" a", "a  b")).text().contains(`xml:space="preserve"`)
   expect not style.write(origin, "a b").text().contains("xml:space")
+}
+
+test "the spans of a line share its width" {
+  style = Lettering { size: 30, color: :ink }
+  line =
+    style.fit_spans(Point { x: 0, y: 0 }, 182, [:wide("WWWWW"), :ordinary(" WWWW")]).into_text()
+  expect line.contains(`font-size="20"`) and line.ends_with(">WWWWW WWWW</text>")
 }

@@ -5,7 +5,7 @@ import ../inquest { Inquest, Slip }
 import ../matches { Match }
 import ../report
 import ../tournament { Results, Standing }
-import ./lettering { Lettering, Point }
+import ./lettering { Lettering, Point, Span }
 import ./marks
 import ./stage
 
@@ -33,16 +33,16 @@ fn assemble(featured: Match, slips: [Slip], foot: Html) -> Text {
 }
 
 fn top_billing(featured: Match) -> Html {
-  words = "★ Tonight! {featured.escapist.title()} flees {featured.monitor.title()} ★"
-
-  // Madame's title is wider than most words too, which shows when it's there twice.
-  names = if featured.escapist == featured.monitor {
-    featured.escapist.title().repeat(2)
+  // Madame's title is wider than most words, which shows when it's there twice. So an act that
+  // plays itself gets as much room as a pupil.
+  (escapist, monitor) = if featured.escapist == featured.monitor {
+    (Span.wide(featured.escapist.title()), Span.wide(featured.monitor.title()))
   } else {
-    featured.escapist.typed_name() + featured.monitor.typed_name()
+    (Span.of_player(featured.escapist), Span.of_player(featured.monitor))
   }
 
-  Lettering { size: 28, color: :cream }.fit(Point { x: 600, y: 326 }, 1090, words, names)
+  spans = [Span.ordinary("★ Tonight! "), escapist, :ordinary(" flees "), monitor, :ordinary(" ★")]
+  Lettering { size: 28, color: :cream }.fit_spans(Point { x: 600, y: 326 }, 1090, spans)
 }
 
 fn heading(words: Str) -> Html {
