@@ -84,7 +84,10 @@ fn near_miss(cue: Cue, earlier: Int, stairs: Staircase, cues: Cues) -> Html {
   words = Lettering { size: 21, color: :red }.write(Point { x: 0, y: 7 }, "PHEW!")
   bubble: Html =
     "<ellipse rx='54' ry='24' class='cream'/><path d='M-40 8L-66 22L-30 18Z' class='cream'/>{words}"
-  growth = [Key { time: cue.lands, values: [0] }, Key { time: cue.lands + 250, values: [1] }]
+  growth = [
+    Key { time: cue.lands, transform: :scale(0) },
+    Key { time: cue.lands + 250, transform: :scale(1) },
+  ]
   star: Html = "<use href='#star' transform='scale(.75)' class='gold'/>"
   Html.join([
     reel.show_between(
@@ -92,7 +95,7 @@ fn near_miss(cue: Cue, earlier: Int, stairs: Staircase, cues: Cues) -> Html {
       cue.lands + 1600,
       shifted(Point { x: perch.x + 100, y: perch.y - 92 }, bubble),
     ),
-    shifted(stairs.place_of_star(cue.step), reel.animate(:scale, growth, star)),
-    shifted(Point { x: 83 + 32 * earlier, y: 909 }, reel.animate(:scale, growth, star)),
+    shifted(stairs.place_of_star(cue.step), reel.animate(growth, star)),
+    shifted(Point { x: 83 + 32 * earlier, y: 909 }, reel.animate(growth, star)),
   ])
 }

@@ -68,7 +68,7 @@ fn Card.whole_match(self, at: Point, played: Cue?, stairs: Staircase, cues: Cues
   cue = played else return resting
 
   flight = [place(cue.picks, at), place(cue.joins, stairs.place_in_dividend(cue.step))]
-  "{resting}{reel.show_between(cue.picks, cue.joins, reel.animate(:translate, flight, face))}"
+  "{resting}{reel.show_between(cue.picks, cue.joins, reel.animate(flight, face))}"
 }
 
 // The fatal digit trembles in either hand. The Escapist's other deadly cards are traps.

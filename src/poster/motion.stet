@@ -7,13 +7,17 @@ import ./lettering { Point }
 
 pub data Reel { length: Int }
 
-// The cases are SVG's names for them.
-pub type Transform = translate | scale | rotate
+pub type Transform =
+  | translate(to: Point)
+  | scale(factor: Int)
+  | stretch(across: Int, down: Int)
+  | rotate(degrees: Int)
+  | rotate_about(degrees: Int, center: Point)
 
-// A transform's arguments at one moment. Between keys, they change at a steady rate.
-pub data Key { time: Int, values: List<Int> }
+// How something is transformed at one moment. Between keys, it changes at a steady rate.
+pub data Key { time: Int, transform: Transform }
 
-pub fn place(time: Int, at: Point) -> Key { Key { time, values: [at.x, at.y] } }
+pub fn place(time: Int, at: Point) -> Key { Key { time, transform: :translate(at) } }
 
 pub fn shifted(to: Point, content: Html) -> Html {
   "<g transform='translate({to.x} {to.y})'>{content}</g>"
@@ -34,58 +38,83 @@ pub fn Reel.show_from(self, start: Int, content: Html) -> Html {
 pub fn Reel.show_between(self, start: Int, end: Int, content: Html) -> Html {
   require 0 <= start < end <= @length
 
-  var keys = List<Key>()
-  if start > 0 { keys.push(Key { time: 0, values: [0] }) }
-  keys.push(Key { time: start, values: [1] })
-  if end < @length { keys.push(Key { time: end, values: [0] }) }
-  last = keys[keys.size - 1].values[0]
-  "<g opacity='{last}' class='switched' style='--still:{last}'>{@animation(none, keys)}{content}</g>"
+  var frames = List<Frame>()
+  if start > 0 { frames.push(Frame { time: 0, value: "0" }) }
+  frames.push(Frame { time: start, value: "1" })
+  if end < @length { frames.push(Frame { time: end, value: "0" }) }
+  last = frames[frames.size - 1].value
+  animated_group(
+    "opacity='{last}' class='switched' style='--still:{last}'",
+    "animate attributeName='opacity' calcMode='discrete' {@timing(frames)}",
+    content,
+  )
 }
 
 // The content holds still before the first key and after the last.
-pub fn Reel.animate(self, transform: Transform, keys: [Key], content: Html) -> Html {
+pub fn Reel.animate(self, keys: [Key], content: Html) -> Html {
   require not keys.is_empty()
 
-  last = keys[keys.size - 1]
-  var all: List<Key> = [Key { ..keys[0], time: 0 }]
-  all.extend(keys)
-  all.push(Key { ..last, time: @length })
-  last.resting(transform, "{@animation(transform, all)}{content}")
-}
+  // An animation has just one kind of transform.
+  require keys.all(key => key.transform.kind() == keys[0].transform.kind())
 
-fn Key.text(self) -> Text { @values.map(value => "{value}").join(" ") }
-
-// A group with this transform, both as SVG writes it and as CSS does.
-fn Key.resting(self, transform: Transform, content: Html) -> Html {
-  svg = "{transform.name}({@text()})"
-  match (transform, @values) {
-    (:translate, [x, y]) =>
-      "<g transform='{svg}' class='moved' style='--still:translate({x}px,{y}px)'>{content}</g>"
-    (:scale, [factor]) =>
-      "<g transform='{svg}' class='moved' style='--still:scale({factor})'>{content}</g>"
-    (:scale, [across, down]) =>
-      "<g transform='{svg}' class='moved' style='--still:scale({across},{down})'>{content}</g>"
-    (:rotate, [degrees]) =>
-      "<g transform='{svg}' class='moved' style='--still:rotate({degrees}deg)'>{content}</g>"
-    (:rotate, [degrees, x, y]) => "<g transform='{svg}' class='moved' style='--still:translate({x}px,{y}px) rotate({degrees}deg) translate({-x}px,{-y}px)'>{content}</g>"
-    else => panic("a key has the wrong number of values for its transform")
-  }
-}
-
-// Animates a transform, or switches the opacity if there's none. An Html won't take data in an
-// animation's `values`, so this builds the tag as text. Only numbers and a case's name go into it.
-fn Reel.animation(self, transform: Transform?, keys: [Key]) -> Html {
-  // A browser silently ignores an animation whose times are out of order.
-  require keys.map(key => key.time).is_sorted()
-
-  tag = match transform {
-    some(kind) => "animateTransform attributeName='transform' type='{kind.name}'"
-    none => "animate attributeName='opacity' calcMode='discrete'"
+  (first, last) = (keys[0].transform, keys[keys.size - 1].transform)
+  var frames: List<Frame> = [Frame { time: 0, value: first.arguments() }]
+  for key in keys {
+    frames.push(Frame { time: key.time, value: key.transform.arguments() })
   }
 
-  values = keys.map(key => key.text()).join(";")
-  times = keys.map(key => (F64(key.time) / F64(@length)).to_fixed(5)).join(";")
-  markup.any_html(
-    "<{tag} values='{values}' keyTimes='{times}' dur='{@length}ms' repeatCount='indefinite'/>"
+  frames.push(Frame { time: @length, value: last.arguments() })
+  animated_group(
+    "transform='{last.kind()}({last.arguments()})' class='moved' style='--still:{last.css()}'",
+    "animateTransform attributeName='transform' type='{last.kind()}' {@timing(frames)}",
+    content,
   )
+}
+
+// SVG's name for it.
+table Transform.kind(self) -> Str {
+  :translate(_)                     => "translate"
+  :scale(_) or :stretch(_, _)       => "scale"
+  :rotate(_) or :rotate_about(_, _) => "rotate"
+}
+
+fn Transform.arguments(self) -> Text {
+  match self {
+    :translate(to) => "{to.x} {to.y}"
+    :scale(factor) => "{factor}"
+    :stretch(across, down) => "{across} {down}"
+    :rotate(degrees) => "{degrees}"
+    :rotate_about(degrees, center) => "{degrees} {center.x} {center.y}"
+  }
+}
+
+// CSS needs units, and only rotates about the origin.
+fn Transform.css(self) -> Text {
+  match self {
+    :translate(to) => "translate({to.x}px,{to.y}px)"
+    :scale(factor) => "scale({factor})"
+    :stretch(across, down) => "scale({across},{down})"
+    :rotate(degrees) => "rotate({degrees}deg)"
+    :rotate_about(degrees, Point { x, y }) =>
+      "translate({x}px,{y}px) rotate({degrees}deg) translate({-x}px,{-y}px)"
+  }
+}
+
+// An attribute's value at one moment, as SVG writes it.
+data Frame { time: Int, value: Text }
+
+// The attributes that play these frames over the whole reel.
+fn Reel.timing(self, frames: [Frame]) -> Text {
+  // A browser silently ignores an animation whose times are out of order.
+  require frames.map(frame => frame.time).is_sorted()
+
+  values = frames.map(frame => frame.value).join(";")
+  times = frames.map(frame => (F64(frame.time) / F64(@length)).to_fixed(5)).join(";")
+  "values='{values}' keyTimes='{times}' dur='{@length}ms' repeatCount='indefinite'"
+}
+
+// An Html won't take text in a `style` or in an animation's `values`, so these two tags aren't
+// escaped. Only numbers and this module's own words may go into `attributes` and `animation`.
+fn animated_group(attributes: Str, animation: Str, content: Html) -> Html {
+  markup.any_html("<g {attributes}><{animation}/>{content.text()}</g>")
 }

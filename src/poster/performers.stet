@@ -26,10 +26,10 @@ pub fn draw(played: Match, stairs: Staircase, cues: Cues) -> Html {
 fn door(played: Match, cues: Cues) -> Html {
   if played.winner == :monitor { return shifted(door_hinge, door_art) }
   swing = [
-    Key { time: cues.finale, values: [1, 1] },
-    Key { time: cues.finale + 500, values: [0, 1] },
+    Key { time: cues.finale, transform: :stretch(1, 1) },
+    Key { time: cues.finale + 500, transform: :stretch(0, 1) },
   ]
-  shifted(door_hinge, cues.reel.animate(:scale, swing, door_art))
+  shifted(door_hinge, cues.reel.animate(swing, door_art))
 }
 
 // A jump along a parabola that rises `height` above the straight line.
@@ -48,11 +48,11 @@ fn jump(start: Int, end: Int, from: Point, to: Point, height: Int) -> List<Key> 
 
 // He turns a somersault at each near miss, and another on his way out of the door.
 fn acrobat(played: Match, stairs: Staircase, cues: Cues) -> Html {
-  var path = List<Key>(), spins: List<Key> = [spin(0, 0)], numbers = List<Html>()
+  var path = List<Key>(), somersaults = List<(Int, Int)>(), numbers = List<Html>()
   for cue in cues.turns {
     from = stairs.perch(cue.step - 1)
     path.append(jump(cue.leaps, cue.lands, from, stairs.perch(cue.step), 50))
-    if cue.turn.is_near_miss() { somersault(edit spins, cue.leaps, cue.lands) }
+    if cue.turn.is_near_miss() { somersaults.push((cue.leaps, cue.lands)) }
     numbers.push(
       cues.reel.show_between(cue.starts, cue.lands, chest(cue.turn.before.sum.remainder))
     )
@@ -62,19 +62,26 @@ fn acrobat(played: Match, stairs: Staircase, cues: Cues) -> Html {
   if played.winner == :escapist {
     (start, end) = (cues.finale + 500, cues.finale + 1400)
     path.append(jump(start, end, stairs.perch(played.turns.size), doorway, 110))
-    somersault(edit spins, start, end)
+    somersaults.push((start, end))
   }
 
-  body = cues.reel.animate(:rotate, spins, "{acrobat_art}<g id='chest'>{numbers}</g>")
-  cues.reel.animate(:translate, path, body)
+  body = cues.reel.animate(spins(somersaults), "{acrobat_art}<g id='chest'>{numbers}</g>")
+  cues.reel.animate(path, body)
+}
+
+// One more whole turn between the start and the end of each somersault.
+fn spins(somersaults: [(Int, Int)]) -> List<Key> {
+  var keys: List<Key> = [spin(0, 0)]
+  for earlier, (start, end) in somersaults {
+    keys.append([spin(start, 360 * earlier), spin(end, 360 * (earlier + 1))])
+  }
+
+  keys
 }
 
 // He spins around his chest.
-fn spin(time: Int, degrees: Int) -> Key { Key { time, values: [degrees, 0, -40] } }
-
-fn somersault(edit spins: List<Key>, start: Int, end: Int) {
-  degrees = spins[spins.size - 1].values[0]
-  spins.append([spin(start, degrees), spin(end, degrees + 360)])
+fn spin(time: Int, degrees: Int) -> Key {
+  Key { time, transform: :rotate_about(degrees, Point { x: 0, y: -40 }) }
 }
 
 fn chest(remainder: Int) -> Html {
@@ -104,12 +111,12 @@ fn monitor(played: Match, stairs: Staircase, cues: Cues) -> Html {
     swings.append([angle(end - 100, net_raised), angle(end + 100, net_dropped)])
   }
 
-  swinging = cues.reel.animate(:rotate, swings, net_art)
+  swinging = cues.reel.animate(swings, net_art)
   net = shifted(Point { x: 20, y: -52 }, "<g id='net'>{swinging}</g>")
-  cues.reel.animate(:translate, path, "<g id='pursuer'>{monitor_art}</g>{net}")
+  cues.reel.animate(path, "<g id='pursuer'>{monitor_art}</g>{net}")
 }
 
-fn angle(time: Int, degrees: Int) -> Key { Key { time, values: [degrees] } }
+fn angle(time: Int, degrees: Int) -> Key { Key { time, transform: :rotate(degrees) } }
 
 test "a jump starts and ends on its perches, and rises between them" {
   keys = jump(100, 700, Point { x: 0, y: 0 }, Point { x: 60, y: 60 }, 50)

@@ -100,10 +100,12 @@ fn Staircase.unroll(self, cue: Cue, step: Step, reel: Reel) -> Html {
     place(cue.joins, Point { x: 0, y: @under(-1) - @under(number - 1) }),
     place(cue.divides, Point { x: 0, y: 0 }),
   ]
-  falling =
-    reel.animate(:translate, fall, @figures(step.digit, number + 1, @under(number - 1), color))
-  stretch = [Key { time: cue.divides, values: [0, 1] }, Key { time: cue.leaps, values: [1, 1] }]
-  rope = shifted(@rope_start(number), reel.animate(:scale, stretch, @rope(number)))
+  falling = reel.animate(fall, @figures(step.digit, number + 1, @under(number - 1), color))
+  stretch = [
+    Key { time: cue.divides, transform: :stretch(0, 1) },
+    Key { time: cue.leaps, transform: :stretch(1, 1) },
+  ]
+  rope = shifted(@rope_start(number), reel.animate(stretch, @rope(number)))
   Html.join([
     reel.show_from(cue.joins, "{in_dividend}{falling}"),
     reel.show_from(cue.divides, "{@subtraction(number, step)}{rope}"),
