@@ -2,7 +2,7 @@ import ./acts { Act }
 import ./deals { Deal }
 
 fn between_pupils(deal: Deal, moves: [Digit]) -> Inquest {
-  Inquest(matches.replay(deal, :pupil("Ada"), :pupil("Ben"), moves))
+  Inquest(matches.play_moves(deal, :pupil("Ada"), :pupil("Ben"), moves))
 }
 
 test "the win can change hands several times" {

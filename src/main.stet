@@ -87,7 +87,7 @@ fn Options.single_match(self) -> Match? {
   (some(sum), some(cards), some(escapist), some(monitor)) =
     (@sum, @cards, @escapist, @monitor) else fail Mismatch.incomplete
 
-  matches.replay(
+  matches.play_moves(
     entry.deal(sum, cards),
     entry.player(escapist.text()),
     entry.player(monitor.text()),
@@ -97,12 +97,12 @@ fn Options.single_match(self) -> Match? {
 
 fn show_tournament(program: Program, poster_path: Path) {
   results = tournament.run(program)
-  publish(report.report(results), poster.draw(results), poster_path)
+  publish(report.describe_tournament(results), poster.draw_tournament(results), poster_path)
 }
 
 fn show_match(played: Match, poster_path: Path) {
   inquest = Inquest(played)
-  text = report.single_match(played, inquest)
+  text = report.describe_single_match(played, inquest)
   if played.winner is none {
     io.with_stdout(add => add(text))
   } else {

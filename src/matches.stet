@@ -65,7 +65,7 @@ pub type BadMove =
   | left_over(last_turn: Int, moves: List<Digit>)
 
 // A match in which the pupils bring down just these cards. It's unfinished if they run out first.
-pub fn replay(deal: Deal, escapist: Player, monitor: Player, moves: [Digit]) -> Match {
+pub fn play_moves(deal: Deal, escapist: Player, monitor: Player, moves: [Digit]) -> Match {
   claim if succeeds {
     result.end.deal == deal
       and result.escapist == escapist

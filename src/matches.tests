@@ -69,14 +69,19 @@ test "he always survives a near miss, and the Monitor's reply to it" (
 // 50 leaves 11, so the 7 is fatal at first. A 1 is a trap, since it makes the 8 fatal.
 const lesson = Deal { divisor: 13, opening: 50, escapist: [1, 4, 7, 9], monitor: [0, 3, 5, 8] }
 
-fn against_madame(moves: [Digit]) -> Match { replay(lesson, :pupil("Ada"), :act(:madame), moves) }
-fn between_pupils(moves: [Digit]) -> Match { replay(lesson, :pupil("Ada"), :pupil("Ben"), moves) }
+fn against_madame(moves: [Digit]) -> Match {
+  play_moves(lesson, :pupil("Ada"), :act(:madame), moves)
+}
+
+fn between_pupils(moves: [Digit]) -> Match {
+  play_moves(lesson, :pupil("Ada"), :pupil("Ben"), moves)
+}
 
 test "a match waits for a pupil whose moves have run out, once any act has replied" {
   expect against_madame([]).turns.is_empty() and against_madame([]).winner is none
   waiting = against_madame([4])
   expect waiting.turns.map(turn => turn.card) == [4, 0] and waiting.winner is none
-  expect replay(lesson, :act(:madame), :pupil("Ben"), []).turns.size == 1
+  expect play_moves(lesson, :act(:madame), :pupil("Ben"), []).turns.size == 1
 }
 
 test "a pupil may play the fatal digit, or pass up a catch" {
@@ -90,7 +95,7 @@ test "a card that isn't held is refused, and so are moves after the end" {
   expect against_madame([4, 4]) fails :not_held(3, "Ada", 4, [1, 7, 9])
   expect between_pupils([4, 9, 1]) fails :not_held(2, "Ben", 9, [0, 3, 5, 8])
   expect against_madame([1, 9, 4]) fails :left_over(2, [9, 4])
-  expect replay(lesson, :act(:parrot), :act(:parrot), [4]) fails :left_over(_, [4])
+  expect play_moves(lesson, :act(:parrot), :act(:parrot), [4]) fails :left_over(_, [4])
 }
 
 test "pupils who copy the acts' cards play the same match" (
@@ -103,7 +108,7 @@ test "pupils who copy the acts' cards play the same match" (
   turns = play(deal, escapist, monitor).turns
   his = turns.filter(turn => turn.before.mover() == :escapist).map(turn => turn.card)
   hers = turns.filter(turn => turn.before.mover() == :monitor).map(turn => turn.card)
-  expect replay(deal, :pupil("Ada"), :act(monitor), his).turns == turns
-  expect replay(deal, :act(escapist), :pupil("Ben"), hers).turns == turns
-  expect replay(deal, :pupil("Ada"), :pupil("Ada"), turns.map(turn => turn.card)).turns == turns
+  expect play_moves(deal, :pupil("Ada"), :act(monitor), his).turns == turns
+  expect play_moves(deal, :act(escapist), :pupil("Ben"), hers).turns == turns
+  expect play_moves(deal, :pupil("Ada"), :pupil("Ada"), turns.map(turn => turn.card)).turns == turns
 }

@@ -9,13 +9,13 @@ import ./tournament { Results }
 
 const title = "THE GREAT REMAINDER ESCAPE"
 
-pub fn report(results: Results) -> Text {
+pub fn describe_tournament(results: Results) -> Text {
   "{title}\n{summary(results)}\n\n{standings(results)}\n"
-    + replay("THE TIGHTEST MATCH", results.featured, [])
+    + narrate("THE TIGHTEST MATCH", results.featured, [])
 }
 
-pub fn single_match(played: Match, inquest: Inquest) -> Text {
-  text = "{title}\n\n{replay("THE MATCH", played, inquest.slips)}"
+pub fn describe_single_match(played: Match, inquest: Inquest) -> Text {
+  text = "{title}\n\n{narrate("THE MATCH", played, inquest.slips)}"
   if played.winner is none { return text }
   "{text}\n{commentary.best_play(inquest)}\n{commentary.turning_point(inquest)}\n"
 }
@@ -47,7 +47,8 @@ fn standings(results: Results) -> Text {
   unicode.format_table(rows, [:right, :left, :right, :right, :right])
 }
 
-fn replay(heading: Str, played: Match, slips: [Slip]) -> Text {
+// The cast, the working, each turn, and how it ended or who is to play.
+fn narrate(heading: Str, played: Match, slips: [Slip]) -> Text {
   start = Chase(played.end.deal)
   cast: List<List<Text>> = Role.all.map(role => [
     role.title,

@@ -58,9 +58,9 @@ test "long tournaments have many openings to move" {
   expect unsuitable_openings(Program { seed: 1, deal_count: 12_000, hand_size: 3 }, 19) == 1086
 }
 
-test "a replay, checked by hand" {
+test "a match's story, checked by hand" {
   deal = Deal { divisor: 13, opening: 98, escapist: [1, 7, 8], monitor: [2, 5, 5] }
-  expect replay("THE TIGHTEST MATCH", matches.play(deal, :strongman, :hoarder), []) == """
+  expect narrate("THE TIGHTEST MATCH", matches.play(deal, :strongman, :hoarder), []) == """
     THE TIGHTEST MATCH: 1 near miss, 2 deadly cards dodged
     Escapist      The Strongman  1 7 8
     Hall Monitor  The Hoarder    2 5 5
@@ -104,9 +104,9 @@ test "a replay, checked by hand" {
     """
 }
 
-test "a replay with a step that takes 0 away, and a catch" {
+test "a match with a step that takes 0 away, and a catch" {
   deal = Deal { divisor: 17, opening: 18, escapist: [2, 2, 5], monitor: [3, 5, 6] }
-  expect replay("THE TIGHTEST MATCH", matches.play(deal, :hoarder, :parrot), []) == """
+  expect narrate("THE TIGHTEST MATCH", matches.play(deal, :hoarder, :parrot), []) == """
     THE TIGHTEST MATCH: 1 near miss, 1 deadly card dodged
     Escapist      The Hoarder  2 2 5
     Hall Monitor  The Parrot   3 5 6
@@ -144,8 +144,8 @@ test "a replay with a step that takes 0 away, and a catch" {
 
 fn lesson(moves: [division.Digit]) -> Text {
   deal = Deal { divisor: 19, opening: 58, escapist: [4, 7, 8, 8], monitor: [1, 2, 4, 9] }
-  played = matches.replay(deal, :pupil("Ada"), :pupil("Ben"), moves)
-  single_match(played, Inquest(played))
+  played = matches.play_moves(deal, :pupil("Ada"), :pupil("Ben"), moves)
+  describe_single_match(played, Inquest(played))
 }
 
 test "an unfinished match shows its slips so far, and who is to play" {

@@ -12,19 +12,19 @@ import ./stage
 const style: Html = embed "art/style.svg"
 const masthead: Html = embed "art/masthead.svg"
 
-pub fn draw(results: Results) -> Text { assemble(results.featured, [], bill(results)) }
+pub fn draw_tournament(results: Results) -> Text { assemble(results.featured, [], bill(results)) }
 
 pub fn draw_single_match(played: Match, inquest: Inquest) -> Text {
   assemble(played, inquest.slips, findings(inquest))
 }
 
-fn assemble(featured: Match, slips: [Slip], foot: Html) -> Text {
+fn assemble(played: Match, slips: [Slip], foot: Html) -> Text {
   poster: Html = """
     <svg xmlns="http://www.w3.org/2000/svg" viewBox="0 0 1200 1760">
     <title>The Great Remainder Escape</title>
-    <desc>{commentary.verdict(featured)} {commentary.answer(featured)}.</desc>
-    {style}{masthead}{top_billing(featured)}
-    {stage.draw(featured, slips)}
+    <desc>{commentary.verdict(played)} {commentary.answer(played)}.</desc>
+    {style}{masthead}{top_billing(played)}
+    {stage.draw(played, slips)}
     {foot}
     </svg>
 
@@ -32,13 +32,13 @@ fn assemble(featured: Match, slips: [Slip], foot: Html) -> Text {
   poster.xml()
 }
 
-fn top_billing(featured: Match) -> Html {
+fn top_billing(played: Match) -> Html {
   // Madame's title is wider than most words, which shows when it's there twice. So an act that
   // plays itself gets as much room as a pupil.
-  (escapist, monitor) = if featured.escapist == featured.monitor {
-    (Span.wide(featured.escapist.title()), Span.wide(featured.monitor.title()))
+  (escapist, monitor) = if played.escapist == played.monitor {
+    (Span.wide(played.escapist.title()), Span.wide(played.monitor.title()))
   } else {
-    (Span.of_player(featured.escapist), Span.of_player(featured.monitor))
+    (Span.of_player(played.escapist), Span.of_player(played.monitor))
   }
 
   spans = [Span.ordinary("★ Tonight! "), escapist, :ordinary(" flees "), monitor, :ordinary(" ★")]

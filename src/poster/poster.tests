@@ -7,7 +7,7 @@ import ../tournament { Program }
 test "any match can be drawn" (seed: Int, hand_size: HandSize, escapist: Act, monitor: Act) {
   featured = matches.play(deals.deal(seed, 0, hand_size), escapist, monitor)
   program = Program { seed, deal_count: 1, hand_size }
-  poster = draw(Results { program, match_count: 1, scores: [], featured })
+  poster = draw_tournament(Results { program, match_count: 1, scores: [], featured })
   expect poster.contains("ESCAPED!") == (featured.end.sum.remainder != 0)
   expect poster.contains("CAUGHT!") == (featured.end.sum.remainder == 0)
   expect poster.count("PHEW!") == featured.tightness().near_misses
@@ -22,7 +22,7 @@ test "a catch on the very first turn can be drawn" {
 
 test "a single match has each slip's line, and the inquest in place of the standings" {
   deal = deals.Deal { divisor: 19, opening: 58, escapist: [4, 7, 8, 8], monitor: [1, 2, 4, 9] }
-  played = matches.replay(deal, :pupil("Tom & Zoë"), :pupil("<Ben>"), [8, 9, 8, 2, 7, 4, 4, 1])
+  played = matches.play_moves(deal, :pupil("Tom & Zoë"), :pupil("<Ben>"), [8, 9, 8, 2, 7, 4, 4, 1])
   poster = draw_single_match(played, Inquest(played))
   expect poster.contains("Tonight! Tom &amp; Zoë flees &lt;Ben&gt;")
   expect poster.count("Slip!") == 4 and poster.count("Near miss!") == 1

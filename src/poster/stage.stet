@@ -1,4 +1,4 @@
-// The middle of the poster, where the featured match is replayed in the school corridor.
+// The middle of the poster, where the match is replayed in the school corridor.
 import markup
 import ../inquest { Slip }
 import ../matches { Match }
