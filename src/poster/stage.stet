@@ -9,6 +9,7 @@ import ./marks
 import ./performers
 import ./spotlight
 import ./staircase { Staircase }
+import ./stars
 
 const corridor: Html = embed "art/corridor.svg"
 
@@ -22,7 +23,8 @@ pub fn draw(played: Match, slips: [Slip]) -> Html {
     stairs.draw(played, cues),
     marks.draw(stairs, cues),
     spotlight.draw(played, cues),
-    captions.draw(played, stairs, cues),
+    captions.draw(played, cues),
+    stars.draw(played, stairs, cues),
     performers.draw(played, stairs, cues),
     hands.draw(played, stairs, cues),
   ])
