@@ -17,9 +17,13 @@ pub data Cue {
   lands: Int,    // The new remainder is written, and the next turn starts.
 }
 
+// Whether its caption has a line about a near miss or a slip.
+fn Cue.has_remark(self) -> Bool { @turn.is_near_miss() or @slip is not none }
+
 pub data Cues { turns: List<Cue>, finale: Int, reel: Reel }
 
-// The pause before a choice is longer when there's more to read or to fear.
+// The pause before a choice is longer when there's more to fear or to read. The caption that's up
+// then is the previous turn's, or at first the two lines of rules.
 const plain_pause = 1800
 const danger_pause = 3000
 const finale_length = 10_000
@@ -27,14 +31,14 @@ const finale_length = 10_000
 pub fn Cues.new(played: Match, slips: [Slip]) -> Cues {
   var turns = List<Cue>(), starts = 0
   for index, turn in played.turns {
-    follows_near_miss = index > 0 and played.turns[index - 1].is_near_miss()
-    follows_slip = slip_at(slips, index) is not none
-    is_tense = index == 0 or follows_near_miss or follows_slip or not turn.deadly_cards().is_empty()
+    step = index + 1
+    has_more_to_read = if turns.last() is some(previous) { previous.has_remark() } else { true }
+    is_tense = has_more_to_read or not turn.deadly_cards().is_empty()
     picks = starts + if is_tense { danger_pause } else { plain_pause }
     cue = Cue {
       turn,
-      slip: slip_at(slips, index + 1),
-      step: index + 1,
+      slip: slip_at(slips, step),
+      step,
       starts,
       picks,
       joins: picks + 550,
