@@ -69,6 +69,9 @@ const pairings: List<Pairing> = Act.all.flat_map(escapist => {
   Act.all.filter(monitor => monitor != escapist).map(monitor => Pairing { escapist, monitor })
 })
 
+// A round is all of the matches on one deal.
+const matches_per_round = Act.all.size * (Act.all.size - 1)
+
 // Each act runs from each other act once, and never from itself.
 claim every escapist: Act, monitor: Act {
   pairings.count(pairing => pairing == Pairing { escapist, monitor })
@@ -86,17 +89,24 @@ fn play_round(deal: Deal) -> List<Match> {
   pairings.map(pairing => matches.play(deal, pairing.escapist, pairing.monitor))
 }
 
-// Of matches that are equally tight, the earliest stays featured.
-fn Results.record(edit self, played: Match) {
+// Results always feature a match, so they start with the first one.
+fn Results.new(program: Program, first: Match) -> Results {
+  claim result.program == program and result.history == [first]
+  claim result.is_tallied() and result.features_the_tightest()
+  claim result.scores.sum(score => score.escapes + score.catches) == 1
+
+  scores = Act.all.map(act => Score { act, escapes: 0, catches: 0 })
+  var results = Results { program, match_count: 0, scores, featured: first }
+  results.tally(first)
+  results
+}
+
+fn Results.tally(edit self, played: Match) {
   proved require @is_tallied()
-  proved require if @history.is_empty() { @featured == played } else { @features_the_tightest() }
-  claim @history == old @history + [played] and @is_tallied() and @features_the_tightest()
+  claim @history == old @history + [played] and @is_tallied()
   claim @match_count == old @match_count + 1
   claim @scores.sum(score => score.escapes + score.catches)
     == (old @scores).sum(score => score.escapes + score.catches) + 1
-  claim @featured == played or @featured == old @featured
-  claim @featured.tightness().near_misses >= played.tightness().near_misses
-  claim @featured.tightness().near_misses >= (old @featured).tightness().near_misses
 
   @history = proof_only(@history + [played])
   @match_count += 1
@@ -107,18 +117,22 @@ fn Results.record(edit self, played: Match) {
     :escapist => score.escapes += 1
     :monitor => score.catches += 1
   }
+}
 
+// Of matches that are equally tight, the earliest stays featured.
+fn Results.record(edit self, played: Match) {
+  proved require @is_tallied() and @features_the_tightest()
+  claim @history == old @history + [played] and @is_tallied() and @features_the_tightest()
+  claim @match_count == old @match_count + 1
+  claim @scores.sum(score => score.escapes + score.catches)
+    == (old @scores).sum(score => score.escapes + score.catches) + 1
+
+  @tally(played)
   if played.tightness() > @featured.tightness() { @featured = played }
 }
 
 fn Results.record_round(edit self, round: [Match]) {
-  proved require @is_tallied()
-  proved require if @history.is_empty() {
-    round.first() == @featured
-  } else {
-    @features_the_tightest()
-  }
-
+  proved require @is_tallied() and @features_the_tightest()
   claim @history == old @history + round and @is_tallied() and @features_the_tightest()
   claim @scores.sum(score => score.escapes + score.catches)
     == (old @scores).sum(score => score.escapes + score.catches) + round.size
@@ -129,12 +143,12 @@ fn Results.record_round(edit self, round: [Match]) {
 pub fn run(program: Program) -> Results {
   claim result.program == program
 
-  // Each deal has a round, in which each of the 30 pairings plays it.
-  claim result.history.size == 30 * program.deal_count
+  // Each deal has a round, in which each of the pairings plays it.
+  claim result.history.size == matches_per_round * program.deal_count
   claim every i, played in result.history {
-    played.end.deal == program.deal(i / 30)
-      and played.escapist == :act(pairings[i % 30].escapist)
-      and played.monitor == :act(pairings[i % 30].monitor)
+    played.end.deal == program.deal(i / matches_per_round)
+      and played.escapist == :act(pairings[i % matches_per_round].escapist)
+      and played.monitor == :act(pairings[i % matches_per_round].monitor)
   }
 
   // Every win goes to the act that earned it, and none is lost or counted twice.
@@ -148,20 +162,14 @@ pub fn run(program: Program) -> Results {
   }
 
   first_round = play_round(program.deal(0))
-  var results = Results {
-    program,
-    match_count: 0,
-    scores: Act.all.map(act => Score { act, escapes: 0, catches: 0 }),
-    featured: first_round[0],
-  }
-
-  results.record_round(first_round)
+  var results = Results(program, first_round[0])
+  results.record_round(first_round[1..])
   for number in 1..program.deal_count {
-    invariant results.is_tallied() and results.history.size == 30 * number
+    invariant results.is_tallied() and results.history.size == matches_per_round * number
     invariant every i, played in results.history {
-      played.end.deal == program.deal(i / 30)
-        and played.escapist == :act(pairings[i % 30].escapist)
-        and played.monitor == :act(pairings[i % 30].monitor)
+      played.end.deal == program.deal(i / matches_per_round)
+        and played.escapist == :act(pairings[i % matches_per_round].escapist)
+        and played.monitor == :act(pairings[i % matches_per_round].monitor)
     }
 
     results.record_round(play_round(program.deal(number)))
