@@ -1,115 +1,94 @@
 # The Great Remainder Escape
 
-Six circus acts duel over long division. The Escapist and the Hall Monitor take turns bringing down a digit from their face-up hands. If the sum ever comes out even, the remainder is caught. If the cards run out first, he's out of the fire door.
+This program turns long division into a chase for a class to watch or play. It runs a tournament among six circus acts, or a single match with your pupils. It prints the working, and saves an animated SVG poster that replays the match in a browser.
 
-The command runs a tournament, prints the standings and the tightest match with its working, and saves them as an animated SVG poster. Open that in a browser. The replay takes about a minute with six cards each, and then repeats.
+## The game
+A match starts with a two-digit *opening* and a divisor, such as 50 ÷ 13. The remainder is an acrobat running for the fire door. Two players each hold a face-up hand of digits, and take turns bringing one down into the sum. The Escapist goes first, and wins if there's still a remainder when the cards run out. The Hall Monitor wins the moment the sum comes out even, whoever's card did it.
+
+At most one digit can make the next step come out even, and that's the *fatal* digit. 50 ÷ 13 leaves 11, so the 7 is fatal, because 117 = 9 × 13. A *trap* is a card of the Escapist's that would make one of the Monitor's digits fatal. The fatal digit and the traps are *deadly*, and other cards are *safe*. A *near miss* is a turn on which the Escapist held a deadly card and chose a safe one. Each earns a star on the poster.
+
+## Running a tournament
+Build the program, and run it:
 
     stet build
-    tmp/main                                           # saves poster.svg
+    tmp/main
     tmp/main --seed 6 --deals 100 --hand 5 -o show.svg
 
-`--seed` chooses the deals (1 by default), `--deals` is how many each pair plays from both sides (40), and `--hand` is how many cards each player holds (3 to 8, and 6 by default). An option that's given twice is refused, even with the same value, and `-o` and `--out` are one option.
+A *deal* is an opening, a divisor from 11 to 19, and two hands from a deck with three of each digit. Every pair of acts plays every deal from both sides. The program prints the standings and features the match with the most near misses. It saves the poster as poster.svg, or where `-o` says.
 
-Each deal draws its own divisor. To practise just one, from 11 to 19, add `--divisor`:
+`--seed` chooses the deals (1 by default), `--deals` says how many there are (40), and `--hand` gives each player 3 to 8 cards (6). To practise one divisor from 11 to 19, add `--divisor`:
 
     tmp/main --seed 2 --deals 1 --hand 4               # 75 ÷ 11
     tmp/main --seed 2 --deals 1 --hand 4 --divisor 12  # 75 ÷ 12, with the same hands
 
-Every deal keeps its hands. It keeps its opening too, unless that's a multiple of your divisor or is smaller. Then the opening moves to the nearest one that works, so 84 ÷ 12 becomes 85 ÷ 12, and 14 ÷ 19 becomes 20 ÷ 19. The line that describes the tournament, in the report and at the foot of the poster, then counts the deals whose opening moved, featured or not:
+An opening that's a multiple of your divisor, or is smaller, moves to the nearest one that works, so 84 ÷ 12 becomes 85 ÷ 12. The report and the poster say how many moved. With several deals, another divisor may feature another deal.
 
-    30 matches: every pair, both sides, 1 deal of 4 cards each, seed 1, divisor 12 (1 opening moved to suit it)
+### The acts
+As the Monitor, every act plays the fatal digit if it can. As the Escapist, none does unless it must. Otherwise each follows its own taste, and plays the lowest of the cards that it likes equally.
 
-With several deals, another divisor may feature a match from another deal.
+| Act | Short name | Plays |
+|-|-|-|
+| The Hoarder | `hoarder` | He plays the digit that he has most copies of. |
+| The Coward | `coward` | In either role, he leaves the next step as far short of a multiple as he can. |
+| Madame Two-Moves-Ahead | `madame` | She counts the replies that end in a catch, at once or on her own next move. As the Monitor, she leaves the most. As the Escapist, she leaves the fewest that a safe card can, or that a trap can if she has no safe card. |
+| The Daredevil | `daredevil` | He makes one of the Escapist's digits fatal, but as the Escapist avoids making one of the Monitor's fatal. |
+| The Strongman | `strongman` | He plays his highest digit. |
+| The Parrot | `parrot` | It plays the digit nearest to the last one. |
 
-## Printing the poster
-Open the poster's own file in a browser, and print it from there (Ctrl+P) at any moment of the replay. The paper gets the finale on one page: the whole working, the verdict, and every star and slip's mark. Upright paper suits it best. This was tried in Chromium 156, by printing to PDF on A4, A3 and Letter, and in no other browser.
-
-If you put the poster in a web page, use `<object>`. Chromium doesn't apply a picture's styles for print inside an `<img>`, so that page prints an unfinished sum.
-
-## A single match
-Put your pupils' game on a poster, or let them take on an act:
+## Playing a single match
+Pupils can play each other, or take on an act:
 
     tmp/main --sum 50/13 --cards 1479/0358 --escapist "The Class" --monitor madame --moves 4
 
-The first four options go together, and don't mix with `--seed`, `--deals`, `--hand` or `--divisor`. `-o` works as above.
-
-- `--sum` is the opening and the divisor. The divisor is from 11 to 98. The opening has two digits, is larger, and isn't a multiple of it.
-- `--cards` is the Escapist's hand and the Monitor's: equally many digits, 3 to 8 each, in any order and with any repeats.
-- `--escapist` and `--monitor` are each `hoarder`, `coward`, `madame`, `daredevil`, `strongman` or `parrot`, or that act's billed name from the table below, such as `"The Coward"`. Capitals, and spaces at either end, make no difference to these twelve. Any other name, such as `"The Cowards"`, is a pupil's, and is kept as typed. It has 1 to 24 characters, and no control characters. It can't be just spaces and characters of no width, such as U+200B, though those are allowed among visible ones.
+- `--sum` is the opening and a divisor from 11 to 98. The opening has to be larger, and not a multiple of it.
+- `--cards` is the Escapist's hand and then the Monitor's. They have equally many digits, from 3 to 8, in any order and with any repeats.
+- `--escapist` and `--monitor` each take an act's short or full name, in capitals or not. Any other name is a pupil's, and is kept as typed. It has up to 24 characters, at least one of them visible, and no control characters.
 - `--moves` lists only the pupils' cards, in the order played. A pupil may bring down any card in their hand.
 
-If the moves run out, it prints the match so far and saves no poster. Add the next card to the same `--moves`, so that `4` becomes `47`, and run it again:
+The first four options go together, and don't mix with `--seed`, `--deals`, `--hand` or `--divisor`. When the moves run out, the program prints the match so far and saves no poster. The command above ends with this line:
 
     The Class to play, from 1 7 9. The 1 is fatal. The Escapist holds it.
 
-A card *wins* if its player can then force a win, whatever the opponent does. A *slip* is a turn on which a pupil or an act held a winning card and brought down one that wasn't. The report and the poster name the digits that would have won, and the poster hangs a red tag with a cross on that rope. A finished match ends with the inquest, which says who wins the deal with best play, and that the last slip decided the match.
+Add each new card to the same `--moves`, and run it again. Once the match is over, you get its poster:
 
-A card that the pupil doesn't hold, moves that are left over after the end, or any other mistake is refused with exit code 2, and any poster is left alone.
+    tmp/main --sum 50/13 --cards 1479/0358 --escapist "The Class" --monitor madame --moves 4971
 
-Names have three limits:
-- A rare sign may look blank, as an empty Braille cell does, or overrun its room on the poster, as a long run of ‱ does.
-- Many joined emoji, such as families, make a name tiny on the poster.
-- A right-to-left name may turn its row of the report's cast around. The cards are still the right ones.
+A card *wins* if its player can then force a win, whatever the opponent does. A *slip* is a turn on which a player held a winning card and brought down one that wasn't. In a single match, the report and the poster name the digits that would have won, and the poster hangs a red tag on that turn's rope. A finished match ends with an *inquest*, which says who wins the deal with best play, and that the last slip, if any, decided the match.
 
-## The acts
-As the Monitor, every act plays the fatal digit if it can. As the Escapist, none does unless it must. Otherwise:
+A wrong option or move is refused with exit code 2, and any poster is left alone.
 
-| Act | Plays |
-|-|-|
-| The Hoarder | the digit that he has most copies of |
-| The Coward | the digit that leaves the next step furthest short of a multiple, whichever role he has |
-| Madame Two-Moves-Ahead | as the Escapist, a safe card if she has one, and among those the digit that leaves the fewest replies that end in a catch, at once or on her own next move. With no safe card, she chooses a trap in the same way. As the Monitor, the digit that leaves the most such replies |
-| The Daredevil | a digit that makes one of the Escapist's digits fatal, but as the Escapist avoids making one of the Monitor's fatal |
-| The Strongman | his highest digit |
-| The Parrot | the digit nearest to the last one |
-
-A *near miss* is a turn on which the Escapist held a deadly card and chose a safe one. A deadly card is the fatal digit, or a *trap*, which would make one of the Monitor's digits fatal. The featured match has the most near misses.
+## Printing the poster
+Open the poster's own file in a browser. The replay takes about a minute with six cards each, and then repeats. Print it (Ctrl+P) at any moment, and you get the finished sum on one page, with the verdict and every star and tag. Upright paper suits it best.
 
 ## What's proved
-These hold for every tournament and every single match, so long as the command finishes without a panic. They cover playing the matches, scoring them and finding the slips. Reading the options, printing the report and drawing the poster are only tested.
+These hold for every tournament and single match, so long as the command finishes without a panic.
 
-**The sum**
-- Each line of the working is right, and the quotient and remainder multiply back to the dividend. No chase can overflow it.
-- The fatal digit is the one digit that would make the sum come out even, if there is one.
+- Each step of the long division is right, and no match can overflow it. The fatal digit is the one digit that would make the sum come out even, if there is one.
+- Every deal's divisor and hand size are within the limits above, and its opening is larger than its divisor.
+- The players take turns, and bring down only the cards that they were dealt, once each. Those cards are the digits of the sum. The acrobat is caught exactly when it comes out even, and escapes exactly when both hands are empty and it hasn't.
+- Each act plays as described above, which src/tastes.stet puts as arithmetic. As the Escapist, Madame is only caught, at once or by the reply, when all of her cards were deadly.
+- Near misses, and the deadly cards dodged on them, are counted exactly. The Escapist survives every near miss and the reply to it. If he plays a deadly card against an act, he's caught at once or by the reply.
+- A single match has the deal, the players and the moves that were given, and is only unfinished if a pupil is to play. A move is refused only if it isn't in the pupil's hand, or comes after the end.
+- Every slip is real, none is missed, and each names just the winning digits. The inquest names the side that can force a win. A player who brings down a winning card wins unless they slip later, and one who brings down another loses unless the opponent does.
+- Each pair of acts plays each deal once from each side, and an act's escapes and catches are just the matches that it won on each side. The standings list each act once, in order of wins, and acts that are level share a place.
+- The featured match was played, and none had more near misses. Ties go to the most cards dodged, then the most turns, then the earliest.
+- With `--divisor`, every match divides by that number, and each deal keeps its hands. Its opening moves, and counts as moved, only when it has to, and then to the nearest one that works. Without the option, each deal is as the seed dealt it.
 
-**A match**
-- A tournament's deal has a divisor from 11 to 19, a larger opening, and two hands of the size that was asked for. A single match's deal has a divisor from 11 to 98, a larger opening, and two hands of the same size, from 3 to 8.
-- The players take turns, and each brings down only the cards that they were dealt, once each.
-- The Escapist is caught exactly when the dividend is a multiple of the divisor, and play stops there. He escapes exactly when it isn't and both hands are empty.
-- A match's turns lead from the deal to the end with none missing, and their cards are the digits that the working brings down. On an act's side, each is that act's choice.
-- No act passes up a catch as the Monitor, or as the Escapist plays the fatal digit while it holds another. Otherwise each act plays as the table above says, and takes the lowest of cards that it likes equally. src/tastes.stet has that table as arithmetic.
-- As the Escapist, Madame never brings down a deadly card while she holds a safe one. So she's only caught, at once or by the reply, on a turn when all of her cards were deadly.
-- A turn counts as a near miss exactly when it fits the definition above, and the cards dodged are the deadly ones that the Escapist held on those turns.
-- He survives every near miss and the reply to it. Whenever he does play a deadly card, he's caught at once or by the reply, so long as the Monitor is an act.
-
-**A single match**
-- It has the deal and the players that were given, and the pupils' cards are just the moves that were given, in order. It's only unfinished if a pupil is to play.
-- Moves are refused only if one isn't in the pupil's hand, or comes after the end.
-- Every slip is real, and none is missed. Each names the winning digits in the player's hand, once each and lowest first, and no others. The inquest names the side that can force a win from the deal.
-- In any finished match, a player who brings down a winning card, and doesn't slip later, takes the match. A player who brings down any other card loses it, unless the opponent slips later.
-
-**A tournament**
-- Each pair of acts plays each deal once from each side, and no other match is counted.
-- With `--divisor`, every match divides by that number, and each deal has the hands that it has without the option. It has the same opening if that's larger than the divisor and isn't a multiple of it, and otherwise the nearest one that works. Without the option, each deal is just as the seed dealt it.
-- A deal counts as having its opening moved exactly when a divisor was chosen, and the opening that was dealt is a multiple of it or is smaller. Adding those deals up is only tested.
-- An act's escapes and catches are just the matches that it won on each side, and every match is counted once. Adding the two to make its Wins figure is only tested.
-- The standings list each act once, in order of wins. Its place is one more than the number of acts with more wins.
-- The featured match is one of those played, and none had more near misses. Ties go to the most cards dodged, then the most turns, then the earliest.
-
-## What's checked as it runs
-Any of these would stop the command with a panic: an opening that's a multiple of its divisor, a card that isn't in the mover's hand, a move after the end, a poster of an unfinished match, or an animation whose times are out of order. A pupil's wrong move is refused before it gets that far.
+Some rules are checked on every call instead. The command would panic on an opening that's a multiple of its divisor, an illegal move, a poster of an unfinished match or a malformed animation. A teacher's or pupil's mistake is refused before it gets that far.
 
 ## What's only tested
-- That dealing finishes, and takes its cards from one deck with three of each digit. Over 9,000 deals, no divisor or digit is favored and hardly a deal comes twice.
-- That an opening moves upward when two are as near.
-- That each act is billed under its own name.
-- That any single match takes under two seconds. Of 22,000 deals of eight different digits each, the one with the most to search takes about 0.15 s.
-- The options, with how a single match's digits and names are read, the refusals' words, the exit codes, where the poster and the printed text go, and that the same options give the same show. An act's names are tried with drawn capitals and spaces, each option is tried twice over, and every printable Unicode character is tried as a name.
-- The number of moved openings that a tournament gives. It's compared with a separate count, on drawn tournaments and on ten long ones, and Chromium measures a long foot line.
-- All that's printed. The working's lines and columns are checked for every step that the divisors 11 to 98 allow, and on generated matches. Twenty-eight whole reports, in src/reports, are compared word for word.
-- All that's drawn. test/teacher.py stops 102 posters at each turn and at the finale. By its own arithmetic it checks the working, the spotlight and its notes, what trembles, the hands, whose turn it is, where each card flies to, the captions, the stars, the cards dodged and the fire door. It checks where both performers stand, and that no performer, net or star hides a figure. Through the finale, and in a still, it checks that each star is wholly clear of both performers and the net. For that it sees, at every hand size, each ending that can closely follow a near miss. It also checks the title, the printed commentary, and that the poster has the printed standings, cast and description of the tournament.
-- How slips are printed and drawn. test/inspector.py solves at least 180 random matches by itself, and compares their slips and inquests. The teacher marks enough of their posters to see a slip on every turn that can have one, at every hand size. Each slip's line has to be shown in its turn, and its mark has to be on its own rope, clear of the figures, stars, performers, net, cards and names.
-- Printing. test/printer.py prints six posters from Chromium, each at nine moments of its replay, and on several sizes of paper between them. Each PDF has to be one page, and the same as that of the poster without its animations, which is the still that the teacher marks. On screen, the styles for print have to change nothing. The script is skipped if Chromium isn't installed.
-- That names fit. An SVG can't measure its text, so each character of a name gets room for a wide one of its kind. A long name made of rare signs that are wider still, such as ‱, can overrun.
+- Reading the options, the words of a refusal, the exit codes and where the output goes are only tested. So is getting the same show from the same options.
+- Everything that's printed or drawn is only tested, including each act's name. The reports in src/reports are compared word for word, and the scripts in test/ check posters turn by turn against their own model of the game.
+- It's only tested that dealing finishes, is fair and uses one deck, and that an opening moves upward when two are as near.
+- Adding up the moved openings, and adding an act's escapes and catches to make its Wins figure, are only tested.
+- That a single match takes under two seconds is only tested, on the hardest of 22,000 deals.
+- Printing on paper is only tested, and that test is skipped where Chromium isn't installed.
 
-The teacher reads the SVG with a small viewer of its own, and not with a browser. How the poster looks was checked by eye, in Chromium and as a still in librsvg, with the font DejaVu Serif. No test looks at other overlaps, at the swing of the net or at the performers in mid-air before the finale.
+`stet prove` checks the proofs, and `stet test --scripts` runs all of the tests.
+
+## Known limits
+- Printing was tried only in Chromium 156, to PDF on A4, A3 and Letter.
+- To put the poster in a web page, use `<object>`. Inside an `<img>`, Chromium prints an unfinished sum.
+- An SVG can't measure its text, so the room for a name is a guess. A long run of a rare sign such as ‱ may overrun it, and many joined emoji, such as families, make a name tiny. A few signs, such as an empty Braille cell, look blank.
+- A right-to-left name may turn its line at the top of the report around. The cards are still the right ones.
+- The tests read posters mostly with a small viewer of their own. They check that figures, stars and tags aren't covered, but don't look at other overlaps, the swing of the net or the performers in mid-air before the finale. How the poster looks was checked by eye, in Chromium and librsvg, with the font DejaVu Serif.
